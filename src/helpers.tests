@@ -1,0 +1,14 @@
+// Short ways for tests to write their inputs.
+import time
+import tzdata
+import zone { Zone }
+import ./prices { Schedule }
+
+pub fn moment(text: Str) -> Moment { time.parse(text) else panic("not a timestamp") }
+
+// A time such as "08:30:00", in UTC on an ordinary day.
+pub fn at(clock: Str) -> Moment { moment("2027-01-05T{clock}Z") }
+
+pub fn zone_named(name: Str) -> Zone { tzdata.load(name) else panic("not a zone") }
+
+pub fn schedule(text: Str) -> Schedule { Schedule.parse(text) else panic("not a schedule") }
