@@ -1,0 +1,24 @@
+import ./helpers { gantry, in_utc, link }
+
+fn triangle() -> Network {
+  in_utc([link("B", "C", 60, "1"), link("A", "C", 600, "1"), link("A", "B", 120, "1")])
+}
+
+test "the fastest route may not be the direct link" {
+  road = triangle()
+  (a, c) = (gantry(road, "A"), gantry(road, "C"))
+  expect road.fastest_time(a, c) == 3m
+  expect road.link_between(a, c) is some(direct) and road.links[direct].min_time == 10m
+}
+
+test "links go one way" {
+  road = triangle()
+  (a, c) = (gantry(road, "A"), gantry(road, "C"))
+  expect road.fastest_time(c, a) is none and road.link_between(c, a) is none
+}
+
+test "a gantry is known by its exact name" {
+  road = triangle()
+  expect road.name(gantry(road, "B")) == "B"
+  expect road.gantry("b") is none and in_utc([]).gantry("A") is none
+}
