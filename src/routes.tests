@@ -1,0 +1,91 @@
+import zone
+import ./helpers { at, gantry, in_utc, link }
+import ./network { NamedLink }
+
+fn gap_of(road: Network, from: Str, left: Str, to: Str, arrived: Str) -> Gap {
+  Gap { from: gantry(road, from), left: at(left), to: gantry(road, to), arrived: at(arrived) }
+}
+
+// The route from A, at 08:00, to D, as the gantry and the time at which each leg starts.
+fn route_to_d(road: Network, arrived: Str) -> Text? {
+  legs = try cheapest_route(road, gap_of(road, "A", "08:00:00", "D", arrived))
+  legs
+    .map(leg => "{road.name(road.links[leg.link].from)} {zone.format("%R", leg.entered)}")
+    .join(", ")
+}
+
+fn fast_or_cheap() -> Network {
+  in_utc([
+    link("A", "B", 120, "3"),
+    link("B", "D", 120, "3"),
+    link("A", "C", 300, "1"),
+    link("C", "D", 300, "1"),
+  ])
+}
+
+test "the cheap route is only chosen if there was time for it" {
+  road = fast_or_cheap()
+  expect route_to_d(road, "08:10:00") == "A 08:00, C 08:05"
+  expect route_to_d(road, "08:09:59.999999") == "A 08:00, B 08:02"
+  expect route_to_d(road, "08:04:00") == "A 08:00, B 08:02"
+  expect route_to_d(road, "08:03:59") is none
+}
+
+test "a dearer start wins if it leaves time for a much cheaper end" {
+  road = in_utc([
+    link("A", "C", 300, "1"),
+    link("A", "B", 60, "1"),
+    link("B", "C", 60, "1"),
+    link("C", "D", 60, "9"),
+    link("C", "E", 180, "1"),
+    link("E", "D", 180, "1"),
+  ])
+  expect route_to_d(road, "08:08:00") == "A 08:00, B 08:01, C 08:02, E 08:05"
+}
+
+test "a missed gantry is timed after a price drop, if the vehicle could have been that slow" {
+  road = in_utc([link("A", "B", 60, "1"), link("B", "D", 60, "00:00=5 08:05=2")])
+  expect route_to_d(road, "08:06:00") == "A 08:00, B 08:05"
+  expect route_to_d(road, "08:05:59") == "A 08:00, B 08:01"
+}
+
+test "a tie goes to the faster route, and then to the same one however the links are listed" {
+  var links: List<NamedLink> = [
+    link("A", "B", 60, "1"),
+    link("B", "D", 60, "1"),
+    link("A", "C", 60, "1"),
+    link("C", "D", 60, "1"),
+  ]
+  expect route_to_d(in_utc(links), "08:10:00") == "A 08:00, B 08:01"
+  expect route_to_d(in_utc(links.reversed()), "08:10:00") == "A 08:00, B 08:01"
+
+  links[1].min_seconds = 61
+  expect route_to_d(in_utc(links), "08:10:00") == "A 08:00, C 08:01"
+}
+
+test "a free loop is never driven" {
+  road = in_utc([
+    link("A", "B", 1, "0"),
+    link("B", "C", 1, "0"),
+    link("C", "B", 1, "0"),
+    link("B", "D", 1, "1"),
+  ])
+  expect route_to_d(road, "23:00:00") == "A 08:00, B 08:00"
+}
+
+test "the check refuses a route that's too fast, broken, short, late to start or empty" {
+  road = fast_or_cheap()
+  gap = gap_of(road, "A", "08:00:00", "D", "08:05:00")
+  (a_b, b_d, c_d) = (0, 2, 3)
+  first = Leg { link: a_b, entered: at("08:00:00") }
+  expect fits(road, gap, [first, Leg { link: b_d, entered: at("08:03:00") }])
+  expect not fits(road, gap, [first, Leg { link: b_d, entered: at(each("08:01:59", "08:03:01")) }])
+  expect not fits(road, gap, [first]) and not fits(road, gap, [])
+  expect not fits(road, gap, [
+    Leg { link: a_b, entered: at("08:00:01") },
+    Leg { link: b_d, entered: at("08:03:00") },
+  ])
+
+  slow = Gap { ..gap, arrived: at("09:00:00") }
+  expect not fits(road, slow, [first, Leg { link: c_d, entered: at("08:03:00") }])
+}
