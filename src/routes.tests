@@ -1,5 +1,7 @@
+import random
 import zone
 import ./helpers { at, gantry, in_utc, link }
+import ./model
 import ./network { NamedLink }
 
 fn gap_of(road: Network, from: Str, left: Str, to: Str, arrived: Str) -> Gap {
@@ -88,4 +90,26 @@ test "the check refuses a route that's too fast, broken, short, late to start or
 
   slow = Gap { ..gap, arrived: at("09:00:00") }
   expect not fits(road, slow, [first, Leg { link: c_d, entered: at("08:03:00") }])
+}
+
+test "the route costs what the cheapest of all routes and timings does" (seed: u32) {
+  var rng = random.new(seed)
+  roads = model.random_roads(edit rng)
+  road = in_utc(roads.map(one => one.link()))
+  for from in model.gantry_names {
+    for to in model.gantry_names {
+      left = rng.below(16)
+      arrived = left + rng.below(16)
+      gap = Gap {
+        from: road.gantry(from) else continue,
+        left: model.moment_of(left),
+        to: road.gantry(to) else continue,
+        arrived: model.moment_of(arrived),
+      }
+
+      cents = cheapest_route(road, gap)
+        .map(legs => legs.sum(leg => road.price(leg.link, leg.entered).units))
+      expect cents == model.cheapest_cents(roads, [from], left, to, arrived)
+    }
+  }
 }
