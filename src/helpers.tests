@@ -3,6 +3,7 @@ import time
 import tzdata
 import zone { Zone }
 import ./network { NamedLink, Network, Seconds }
+import ./passages { Passage }
 import ./prices { Schedule }
 
 pub fn moment(text: Str) -> Moment { time.parse(text) else panic("not a timestamp") }
@@ -21,3 +22,11 @@ pub fn link(from: Str, to: Str, min_seconds: Seconds, prices: Str) -> NamedLink 
 pub fn in_utc(take links: List<NamedLink>) -> Network { Network.new(links, Zone.new_utc()) }
 
 pub fn gantry(road: Network, name: Str) -> Size { road.gantry(name) else panic("not a gantry") }
+
+// Reads one vehicle's passages from a text such as "A 08:00:00, B 08:02:00".
+pub fn sightings(text: Str, vehicle: Str = "CAR") -> List<Passage> {
+  text.split(',').map(sighting => {
+    [name, clock] = sighting.words().list() else panic("not a gantry and a time")
+    Passage { vehicle, time: at(clock), gantry: name }
+  })
+}
