@@ -1,0 +1,102 @@
+// Splits one vehicle's passages into trips, and each trip into priced stretches.
+import ./money { Price }
+import ./network { Gantry, Network }
+import ./passages { Passage }
+import ./routes { Gap }
+
+// Why a gap needs a person to look at it.
+pub type Reason = too_fast | no_route | same_gantry | unknown_gantry
+
+// Only a link has a price, so there's no way to bill a gap that's under review.
+pub type Kind =
+  | observed(Price)  // a link whose two gantries saw the vehicle, one after the other
+  | inferred(Price)  // a link of the cheapest route across a gap
+  | review(Reason)   // a gap that no route fits
+  | lone             // a trip with one sighting, and so no link
+
+// `trip` counts the vehicle's trips from 1.
+pub data Stretch { trip: Int, from: Text, entered: Moment, to: Text, exited: Moment, kind: Kind }
+
+pub fn Stretch.price(self) -> Price {
+  match @kind {
+    :observed(price) | :inferred(price) => price
+    :review(_) | :lone => 0
+  }
+}
+
+// `passages` are one vehicle's, in order and without repeats.
+pub fn stretches(road: Network, passages: [Passage], pause: Duration) -> List<Stretch> {
+  var all = List<Stretch>(), trip = 0
+  for at, passage in passages {
+    if at > 0 and not ends_trip(road, passages[at - 1], passage, pause) {
+      all.append(between(road, trip, passages[at - 1], passage))
+      continue
+    }
+
+    trip += 1
+    is_alone = at + 1 == passages.size or ends_trip(road, passage, passages[at + 1], pause)
+    if is_alone {
+      kind: Kind = if road.gantry(passage.gantry) is none {
+        :review(:unknown_gantry)
+      } else {
+        :lone
+      }
+
+      all.push(spanning(trip, passage, passage, kind))
+    }
+  }
+
+  all
+}
+
+// The pause is counted on top of the driving, so that a long link doesn't end a trip by itself.
+fn ends_trip(road: Network, last: Passage, next: Passage, pause: Duration) -> Bool {
+  next.time - last.time - (driving_time(road, last.gantry, next.gantry) else 0s) > pause
+}
+
+// The minimum time of the link between two gantries, or else of the fastest route.
+fn driving_time(road: Network, from_name: Str, to_name: Str) -> Duration? {
+  (from, to) = (try road.gantry(from_name), try road.gantry(to_name))
+  if road.link_between(from, to) is some(link) { return road.links[link].min_time }
+  road.fastest_time(from, to)
+}
+
+// The stretches between two sightings that follow each other in a trip.
+fn between(road: Network, trip: Int, first: Passage, second: Passage) -> List<Stretch> {
+  (some(from), some(to)) = (road.gantry(first.gantry), road.gantry(second.gantry))
+    else return [spanning(trip, first, second, :review(:unknown_gantry))]
+
+  if road.link_between(from, to) is some(link)
+      and second.time - first.time >= road.links[link].min_time {
+    return [spanning(trip, first, second, :observed(road.price(link, first.time)))]
+  }
+
+  gap = Gap { from, left: first.time, to, arrived: second.time }
+  legs = routes.cheapest_route(road, gap)
+    else return [spanning(trip, first, second, :review(why_no_route_fits(road, from, to)))]
+
+  List.filled_by(legs.size, at => Stretch {
+    trip,
+    from: road.name(road.links[legs[at].link].from),
+    entered: legs[at].entered,
+    to: road.name(road.links[legs[at].link].to),
+    exited: routes.exit_time(gap, legs, at),
+    kind: :inferred(road.price(legs[at].link, legs[at].entered)),
+  })
+}
+
+fn why_no_route_fits(road: Network, from: Gantry, to: Gantry) -> Reason {
+  if from == to { return :same_gantry }
+  if road.fastest_time(from, to) is none { :no_route } else { :too_fast }
+}
+
+fn spanning(trip: Int, first: Passage, second: Passage, kind: Kind) -> Stretch {
+  Stretch {
+    trip,
+    from: first.gantry,
+    entered: first.time,
+    to: second.gantry,
+    exited: second.time,
+    kind,
+  }
+}
