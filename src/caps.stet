@@ -6,6 +6,8 @@ import ./trips { Stretch }
 
 pub type Cap = Money where it >= 0
 
+pub fn parse_cap(text: Str) -> Cap? { Cap.of(try Money.read(text)) }
+
 // Every vehicle has the standard cap, unless it has one of its own.
 pub data Caps { standard: Cap, by_vehicle: Map<Text, Cap> }
 

@@ -1,0 +1,109 @@
+// Reads the three kinds of CSV file. A row that can't be read fails its file, since skipping it
+// would change somebody's bill without a trace.
+import csv
+import time
+import unicode
+import ./caps { Cap, Caps }
+import ./network { NamedLink, Seconds }
+import ./passages { Passage }
+import ./prices { Schedule }
+
+// `line` is none for a fault of the file as a whole.
+pub data Invalid { line: Int?, message: Text }
+
+// The fault in one row. `for_each_row` adds its line.
+data BadRow { message: Text }
+
+pub fn read_passages(text: Str) -> List<Passage> {
+  var read = List<Passage>()
+  for_each_row(text, ["vehicle", "gantry", "time"], cells => {
+    moment = time.parse(cells[2]) else fail BadRow {
+      message: "time has to have a date and an offset, as in 2027-01-05T08:00:00Z",
+    }
+
+    read.push(Passage { vehicle: vehicle_id(cells[0]), time: moment, gantry: cells[1] })
+  })
+
+  read
+}
+
+pub fn read_links(text: Str) -> List<NamedLink> {
+  var links = List<NamedLink>(), joined = Set<(Text, Text)>()
+  for_each_row(text, ["from", "to", "min_seconds", "prices"], cells => {
+    (from, to) = (cells[0], cells[1])
+    if from == to {
+      fail BadRow { message: "a link has to join two different gantries" }
+    }
+
+    if not joined.add((from, to)) {
+      fail BadRow { message: "the link from {from} to {to} is listed twice" }
+    }
+
+    min_seconds = parse_seconds(cells[2]) else fail BadRow {
+      message: "min_seconds has to be a whole number from 1 to {u32.max_value()}",
+    }
+
+    schedule = Schedule.parse(cells[3]) else fail BadRow { message: prices_help }
+    links.push(NamedLink { from, to, min_seconds, prices: schedule })
+  })
+
+  if links.is_empty() { fail Invalid { line: none, message: "there are no links" } }
+  links
+}
+
+const prices_help =
+  "prices has to be one amount, or rising times from 00:00 as in \"00:00=1.50 07:00=3.00\", "
+    + "with amounts in whole cents from 0 to 10000000"
+
+fn parse_seconds(text: Str) -> Seconds? { Seconds.of(try text.parse_digits(10)) }
+
+pub fn read_caps(text: Str) -> Caps {
+  var by_vehicle = Map<Text, Cap>()
+  for_each_row(text, ["vehicle", "cap"], cells => {
+    vehicle = vehicle_id(cells[0])
+    if by_vehicle.has(vehicle) {
+      fail BadRow { message: "the cap for {vehicle} is listed twice" }
+    }
+
+    by_vehicle[vehicle] = caps.parse_cap(cells[1])
+      else fail BadRow { message: "cap has to be an amount in whole cents, 0 or more" }
+  })
+
+  standard = by_vehicle.swap_remove("*") else fail Invalid {
+    line: none,
+    message: "there's no row for the vehicle *, which is the standard cap",
+  }
+
+  Caps { standard, by_vehicle }
+}
+
+// Cameras and staff differ in how they capitalize a plate, which mustn't give it a second cap.
+fn vehicle_id(cell: Str) -> Text { unicode.upper(cell) }
+
+// Calls `handle` with each row's cells for these columns, in that order, trimmed and not empty.
+fn for_each_row(text: Str, columns: [Str], handle: fn([Str]) fails BadRow) {
+  read_rows(text, columns, handle) catch csv.ParseError(e) {
+    fail Invalid { line: e.line, message: "{e.kind.message()}" }
+  }
+}
+
+fn read_rows(text: Str, columns: [Str], handle: fn([Str]) fails BadRow) {
+  var reader = csv.named_reader(text, ',')
+  reader.rename_columns(name => name.trim().lower_ascii())
+  positions = columns.map(column => {
+    reader.names.find_where(name => name == column)
+      else fail Invalid { line: none, message: "there's no column called {column}" }
+  })
+
+  while reader.next() {
+    // A spreadsheet saves a blank row as a line of commas.
+    if reader.row.all(cell => cell.is_blank()) { continue }
+
+    cells = positions.map(position => unicode.trim(reader.row[position]))
+    if cells.find_where(cell => cell.is_empty()) is some(empty) {
+      fail Invalid { line: reader.line, message: "{columns[empty]} is empty" }
+    }
+
+    handle(cells) catch bad { fail Invalid { line: reader.line, message: bad.message } }
+  }
+}

@@ -1,0 +1,66 @@
+import ./helpers { link, sightings }
+
+test "columns are found by name, and a passage is the same however it's spelled" {
+  text = "\u{feff}Time, lane, Gantry, Vehicle\r\n2027-01-05T08:00:00Z,1,A,ÖL 1\r\n,,,\r\n"
+    + "2027-01-05 09:00:00.000+01:00,2, A , öl 1\r\n"
+  expect read_passages(text) == sightings("A 08:00:00, A 08:00:00", "ÖL 1")
+  expect read_passages("vehicle,gantry,time\n").is_empty()
+}
+
+test "a passage that can't be read is refused with its line" {
+  header = "vehicle,gantry,time\n\n"
+  expect read_passages("{header}CAR,A,2027-01-05T08:00:00") fails Invalid { line: 3, .. }
+  expect read_passages("{header}CAR,A,2027-02-30T08:00:00Z") fails Invalid { line: 3, .. }
+  expect read_passages("{header}CAR,A") fails Invalid { line: 3, .. }
+  expect read_passages("{header} ,A,2027-01-05T08:00:00Z") fails Invalid {
+    line: 3,
+    message: "vehicle is empty",
+  }
+
+  expect read_passages("vehicle,time\n") fails Invalid {
+    line: none,
+    message: "there's no column called gantry",
+  }
+
+  expect read_passages("") fails Invalid { line: none, .. }
+}
+
+const links_header = "from,to,min_seconds,prices\n"
+
+test "links are read with their prices" {
+  expect read_links("{links_header}A,B,60,1.5\nB,A,4294967295,00:00=1 07:00=2\n")
+    == [link("A", "B", 60, "1.50"), link("B", "A", 4294967295, "00:00=1 07:00=2")]
+}
+
+test "a link that makes no sense is refused" {
+  row = each(
+    "A,B,60,2",
+    "C,C,60,1",
+    "B,C,0,1",
+    "B,C,1.5,1",
+    "B,C,4294967296,1",
+    "B,C,60,-1",
+    "B,C,60,07:00=1",
+  )
+  expect read_links("{links_header}A,B,60,1\n{row}\n") fails Invalid { line: 3, .. }
+  expect read_links(links_header) fails Invalid { line: none, message: "there are no links" }
+}
+
+test "caps need a standard one, and only one for each vehicle" {
+  read = read_caps("vehicle,cap\nvan,25\n*,10.50\n")
+  expect read.of("VAN") == 25 and read.of("CAR") == 10.50
+  expect read_caps("vehicle,cap\nVAN,25\n") fails Invalid { line: none, .. }
+  expect read_caps(
+    "vehicle,cap\n*,1\nVAN,2\n{each("van,3", "*,3", "CAR,-1", "CAR,1.001")}\n"
+  ) fails Invalid { line: 4, .. }
+}
+
+test "a damaged file is read or refused, and never panics" (position: u8, replacement: Char?) {
+  var chars = "vehicle,gantry,time,cap,from,to,min_seconds,prices\n*,A,2027-01-05T08:00:00Z,5,A,B,60,00:00=1 07:00=2\n".char_list()
+  at = Int(position) % chars.size
+  if replacement is some(char) { chars[at] = char } else { chars.truncate(at) }
+  text = chars.map(char => "{char}").join("")
+  _ = read_passages(text) catch _ {}
+  _ = read_links(text) catch _ {}
+  _ = read_caps(text) catch _ {}
+}
