@@ -1,0 +1,3 @@
+vehicle,cap
+*,8.00
+VAN7,20.00
