@@ -8,7 +8,7 @@ import ./billing { Tariff }
 import ./inputs
 import ./network { Network }
 import ./passages { Passage }
-import ./reports
+import ./reports { Report }
 
 // Turns toll gantry passages into priced trips, and prints the charges as CSV.
 data Options {
@@ -16,12 +16,15 @@ data Options {
   network: cli.File,  // a CSV file with the columns from, to, min_seconds and prices
   caps: cli.File,  // a CSV file with the columns vehicle and cap, where vehicle * is the standard
   zone: Text,  // the road's time zone, such as Europe/Oslo or UTC
+  report: Report = :items,  // what to print
   // a trip ends if a vehicle is unseen for longer than this, on top of its driving time
   pause: Span = 30m,
   reread_window: Span = 1m,  // a gantry's readings of a vehicle count once if they're this close
 }
 
-Options is cli.Cli { passages as "PASSAGES", zone as "--zone NAME" }
+Options is cli.Cli {
+  passages as "PASSAGES", zone as "--zone NAME", report as "--report"
+}
 
 type Files = List<cli.File> where it.size > 0
 type Span = Duration where it >= 0s, "can't be negative"
@@ -49,7 +52,7 @@ fn run(options: Options, local: Zone) {
   for file in options.passages { arrived.append(load(file, inputs.read_passages)) }
 
   bill = billing.rate(arrived, tariff)
-  io.with_stdout(add => reports.write(bill, local, add)) catch e {
+  io.with_stdout(add => reports.write(options.report, bill, tariff, add)) catch e {
     fail Failure.write_failed("the output is incomplete: {e.text()}")
   }
 }

@@ -42,6 +42,39 @@ test "the example's bill is the same however its files are given" with scenarios
   })
 }
 
+const trips = """
+  vehicle,trip,from,to,entered,exited,inferred_links,review_gaps,price,cap_discount,charged
+  CAR1,1,NORTH,PORT,2027-01-04T08:00:00+01:00,2027-01-04T08:09:00+01:00,2,0,9.50,1.50,8.00
+  CAR2,1,NORTH,SOUTH,2027-01-04T08:00:00+01:00,2027-01-04T08:01:00+01:00,0,1,0.00,0.00,0.00
+  CAR2,2,PORT,PORT,2027-01-04T17:00:00+01:00,2027-01-04T17:00:00+01:00,0,0,0.00,0.00,0.00
+  VAN7,1,NORTH,PORT,2027-01-04T23:50:00+01:00,2027-01-05T00:09:00+01:00,2,0,4.25,0.00,4.25
+
+  """
+
+const days = """
+  vehicle,day,cap,inferred_links,review_gaps,price,cap_discount,charged
+  CAR1,2027-01-04,8.00,2,0,9.50,1.50,8.00
+  CAR2,2027-01-04,8.00,0,1,0.00,0.00,0.00
+  VAN7,2027-01-04,20.00,2,0,2.25,0.00,2.25
+  VAN7,2027-01-05,20.00,0,0,2.00,0.00,2.00
+
+  """
+
+const review = """
+  vehicle,trip,from,to,entered,exited,reason
+  CAR2,1,NORTH,SOUTH,2027-01-04T08:00:00+01:00,2027-01-04T08:01:00+01:00,too_fast
+
+  """
+
+test "the example's trips, days and gaps for review" with scenarios {
+  with_tool(() => {
+    command = "{tariff} monday.csv late.csv --report"
+    expect run_command("{command} trips") == CommandResult { stdout: trips }
+    expect run_command("{command} days") == CommandResult { stdout: days }
+    expect run_command("{command} review") == CommandResult { stdout: review }
+  })
+}
+
 test "the pause and the reread window can be set" with scenarios {
   with_tool(() => {
     expect run_command("{tariff} monday.csv --pause 10h").stdout
