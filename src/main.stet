@@ -55,6 +55,8 @@ fn run(options: Options, local: Zone) {
   io.with_stdout(add => reports.write(options.report, bill, tariff, add)) catch e {
     fail Failure.write_failed("the output is incomplete: {e.text()}")
   }
+
+  io.print_error("gantry: {reports.summary(bill)}")
 }
 
 // Prints the message on standard error, with any control characters escaped, and returns the code.

@@ -22,6 +22,8 @@ fn with_tool(scene: fn()) {
   )
 }
 
+const summary = "gantry: 3 vehicles, 12.25 charged, 1 gap for review\n"
+
 const items = """
   vehicle,trip,day,from,to,entered,exited,kind,reason,price,cap_discount,charged
   CAR1,1,2027-01-04,NORTH,BRIDGE,2027-01-04T08:00:00+01:00,2027-01-04T08:02:00+01:00,inferred,,4.00,0.00,4.00
@@ -38,7 +40,7 @@ const items = """
 test "the example's bill is the same however its files are given" with scenarios {
   with_tool(() => {
     files = each("monday.csv late.csv", "late.csv monday.csv late.csv")
-    expect run_command("{tariff} {files}") == CommandResult { stdout: items }
+    expect run_command("{tariff} {files}") == CommandResult { stdout: items, stderr: summary }
   })
 }
 
@@ -69,9 +71,19 @@ const review = """
 test "the example's trips, days and gaps for review" with scenarios {
   with_tool(() => {
     command = "{tariff} monday.csv late.csv --report"
-    expect run_command("{command} trips") == CommandResult { stdout: trips }
-    expect run_command("{command} days") == CommandResult { stdout: days }
-    expect run_command("{command} review") == CommandResult { stdout: review }
+    expect run_command("{command} trips") == CommandResult { stdout: trips, stderr: summary }
+    expect run_command("{command} days") == CommandResult { stdout: days, stderr: summary }
+    expect run_command("{command} review") == CommandResult { stdout: review, stderr: summary }
+  })
+}
+
+test "no passages give an empty bill" with scenarios {
+  with_tool(() => {
+    write_file("none.csv", "vehicle,gantry,time\n")
+    expect run_command("{tariff} none.csv --report review") == CommandResult {
+      stdout: "vehicle,trip,from,to,entered,exited,reason\n",
+      stderr: "gantry: 0 vehicles, 0.00 charged, 0 gaps for review\n",
+    }
   })
 }
 

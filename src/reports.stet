@@ -25,6 +25,18 @@ pub fn write(report: Report, bill: Bill, tariff: Tariff, add: fn([u8]) fails io.
   }
 }
 
+// One line about the whole bill, so that gaps for review don't go unnoticed in a long report.
+pub fn summary(bill: Bill) -> Text {
+  var charged: Money = 0, review_gaps = 0
+  for _, items in bill {
+    charged += items.sum(item => item.charged)
+    review_gaps += items.count(item => item.stretch.kind is :review(_))
+  }
+
+  vehicles = bill.size.with_noun("vehicle", "vehicles")
+  "{vehicles}, {charged} charged, {review_gaps.with_noun("gap", "gaps")} for review"
+}
+
 fn rows(report: Report, vehicle: Str, items: [Item], tariff: Tariff) -> List<List<Text>> {
   local = tariff.road.zone
   match report {
