@@ -13,6 +13,8 @@
   share a day can exceed that day's cap.
 - **The same gantry twice in a row, too far apart to be a repeat.** It may be a jam or a full lap,
   so it goes to review unbilled.
+- **A vehicle that leaves the toll road and joins it again within the pause** looks the same as one
+  that gantries missed, so it pays for an inferred route. A shorter `--pause` makes that rarer.
 
 ## Rules that must always hold
 1. Nobody pays more than their cap for a day.
@@ -22,3 +24,21 @@
    gap goes to review unbilled.
 5. Where gantries missed a vehicle, it pays for the cheapest route that fits, marked as inferred.
 6. Each link costs its price at the local time when the vehicle entered it.
+
+## Other rules
+- Vehicles are compared in capitals, so `ab12` and `AB12` are one vehicle. Gantries are compared
+  exactly. Spaces around any cell are dropped.
+- A trip with one sighting costs nothing. If its gantry is unknown, it goes to review.
+- No route is inferred past an unknown gantry: the gaps on both sides of it go to review.
+- Where there's no route between two sightings, the driving time counts as zero toward the pause.
+- Sightings at the same instant are taken in order of their gantries' names, and the gap between
+  them goes to review.
+- Of several rereads, the first gives the time.
+- An inferred route never passes a gantry twice. Of equally cheap routes, the one that could arrive
+  first is chosen, and the order of the network's rows makes no difference.
+- Trips are numbered from 1 for each vehicle, so late passages can renumber them.
+- A price is from 0 to 10,000,000, and a minimum time is from 1 to 4,294,967,295 whole seconds.
+  Amounts are never rounded, so a fraction of a cent is refused.
+- A link from a gantry to itself, a link or a cap that's listed twice, and a network with no links
+  are refused.
+- A name that a spreadsheet would run as a formula is printed with a `'` before it.
