@@ -15,6 +15,10 @@ pub fn rate(take arrived: List<Passage>, tariff: Tariff) -> Bill {
     every day: Date { caps.charged_on(items, day) <= tariff.caps.of(vehicle).units }
   }
 
+  claim every vehicle, items in result {
+    caps.is_capped(items, tariff.road.zone, tariff.caps.of(vehicle))
+  }
+
   rate_in_order(passages.in_order(arrived), tariff)
 }
 
@@ -32,6 +36,10 @@ pub proof fn same_passages_give_the_same_bill(a: List<Passage>, b: List<Passage>
 fn rate_in_order(ordered: [Passage], tariff: Tariff) -> Bill {
   claim every vehicle, items in result {
     every day: Date { caps.charged_on(items, day) <= tariff.caps.of(vehicle).units }
+  }
+
+  claim every vehicle, items in result {
+    caps.is_capped(items, tariff.road.zone, tariff.caps.of(vehicle))
   }
 
   var bill = Bill()

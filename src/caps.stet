@@ -11,7 +11,11 @@ pub fn parse_cap(text: Str) -> Cap? { Cap.of(try Money.read(text)) }
 // Every vehicle has the standard cap, unless it has one of its own.
 pub data Caps { standard: Cap, by_vehicle: Map<Text, Cap> }
 
-pub fn Caps.of(self, vehicle: Str) -> Cap { @by_vehicle.get(vehicle) else @standard }
+pub fn Caps.of(self, vehicle: Str) -> Cap {
+  claim result == if @by_vehicle.has(vehicle) { @by_vehicle[vehicle] } else { @standard }
+
+  @by_vehicle.get(vehicle) else @standard
+}
 
 // A line of the bill. It counts toward the local day on which its stretch was entered.
 pub data Item { stretch: Stretch, day: Date, charged: Money }
@@ -24,14 +28,20 @@ pub spec fn priced_on(items: [Item], day: Date) -> Int {
   items.sum(item => if item.day == day { item.stretch.price().units } else { 0 })
 }
 
+// Each item is dated by the road's clocks when it was entered, and each day is charged the lesser
+// of its prices and the cap.
+pub spec fn is_capped(items: [Item], local: Zone, cap: Cap) -> Bool {
+  (every item in items { item.day == local.to_local(item.stretch.entered).date })
+    and (every item in items { 0 <= item.charged <= item.stretch.price() })
+    and every day: Date {
+      charged_on(items, day) == min(priced_on(items, day), cap.units)
+    }
+}
+
 // Charges one vehicle's stretches in turn. The one that reaches the cap is charged what's left of
 // it, and the rest of that day's are free.
 pub fn charge(stretches: [Stretch], local: Zone, cap: Cap) -> List<Item> {
-  claim every day: Date {
-    charged_on(result, day) == min(priced_on(result, day), cap.units)
-  }
-
-  claim every item in result { 0 <= item.charged <= item.stretch.price() }
+  claim is_capped(result, local, cap)
   claim result.size == stretches.size
   claim every at, item in result { item.stretch == stretches[at] }
 
