@@ -11,6 +11,12 @@ pub data Tariff { road: Network, caps: Caps, pause: Duration, reread_window: Dur
 pub type Bill = Map<Text, List<Item>>
 
 pub fn rate(take arrived: List<Passage>, tariff: Tariff) -> Bill {
+  // Every vehicle that was seen is billed, and no other.
+  claim every passage in old arrived { result.has(passage.vehicle) }
+  claim every vehicle, _ in result {
+    any passage in old arrived { passage.vehicle == vehicle }
+  }
+
   claim every vehicle, items in result {
     every day: Date { caps.charged_on(items, day) <= tariff.caps.of(vehicle).units }
   }
@@ -34,6 +40,13 @@ pub proof fn same_passages_give_the_same_bill(a: List<Passage>, b: List<Passage>
 }
 
 fn rate_in_order(ordered: [Passage], tariff: Tariff) -> Bill {
+  proved require ordered.strictly_sorted((a, b) => a < b)
+
+  claim every passage in ordered { result.has(passage.vehicle) }
+  claim every vehicle, _ in result {
+    any passage in ordered { passage.vehicle == vehicle }
+  }
+
   claim every vehicle, items in result {
     every day: Date { caps.charged_on(items, day) <= tariff.caps.of(vehicle).units }
   }
@@ -43,7 +56,7 @@ fn rate_in_order(ordered: [Passage], tariff: Tariff) -> Bill {
   }
 
   var bill = Bill()
-  for own in ordered.chunks_by(passage => passage.vehicle[..]) {
+  for own in passages.by_vehicle(ordered) {
     vehicle = own[0].vehicle
     sightings = passages.without_rereads(own, tariff.reread_window)
     stretches = trips.stretches(tariff.road, sightings, tariff.pause)
