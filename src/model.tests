@@ -75,3 +75,19 @@ pub fn cheapest_cents(roads: [Road], passed: [Text], minute: Int, to: Str, arriv
 
   costs.min()
 }
+
+// Tries every route that passes no gantry twice.
+pub fn fastest_minutes(roads: [Road], passed: [Text], to: Str) -> Int? {
+  here = passed[passed.size - 1]
+  if here == to { return 0 }
+
+  var times = List<Int>()
+  for road in roads {
+    if road.from != here or passed.has(road.to) { continue }
+    if fastest_minutes(roads, passed + [road.to], to) is some(rest) {
+      times.push(road.minutes + rest)
+    }
+  }
+
+  times.min()
+}

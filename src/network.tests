@@ -1,4 +1,6 @@
+import random
 import ./helpers { gantry, in_utc, link }
+import ./model
 
 fn triangle() -> Network {
   in_utc([link("B", "C", 60, "1"), link("A", "C", 600, "1"), link("A", "B", 120, "1")])
@@ -21,4 +23,16 @@ test "a gantry is known by its exact name" {
   road = triangle()
   expect road.name(gantry(road, "B")) == "B"
   expect road.gantry("b") is none and in_utc([]).gantry("A") is none
+}
+
+test "the fastest time is that of the fastest of all routes" (seed: u32) {
+  var rng = random.new(seed)
+  roads = model.random_roads(edit rng)
+  road = in_utc(roads.map(one => one.link()))
+  for from in road.names {
+    for to in road.names {
+      minutes = road.fastest_time(gantry(road, from), gantry(road, to)).map(time => time / 1m)
+      expect minutes == model.fastest_minutes(roads, [from], to)
+    }
+  }
 }
