@@ -3,6 +3,8 @@
 // A link's minimum time is only a minimum, so the vehicle may have reached a missed gantry at any
 // later time that still gets it to the second sighting. The search therefore chooses the times as
 // well as the links.
+part route_rules, proofs/routes
+
 import ./money { Money }
 import ./network { Gantry, Network }
 
@@ -13,13 +15,21 @@ pub data Gap { from: Gantry, left: Moment, to: Gantry, arrived: Moment }
 pub data Leg { link: Size, entered: Moment }
 
 // The first part of a route. It ends with `leg`, and `previous` is the rest, among those settled.
-data Partial { leg: Leg, previous: Size?, cost: Money, earliest_arrival: Moment }
+data Partial {
+  leg: Leg,
+  previous: Size?,
+  cost: Money,
+  earliest_arrival: Moment,
+  route: ProofOnly<List<Leg>>,
+}
 
 // Returns none if no route fits. A route never passes a gantry twice. Of those that cost the same,
 // this picks the one that could arrive first, and has each missed gantry passed as early as that
 // price allows.
 pub fn cheapest_route(road: Network, gap: Gap) -> List<Leg>? {
-  claim if result is some(legs) { fits(road, gap, legs) }
+  claim if result is some(legs) { is_drivable(road, gap, legs) }
+  claim if result is some(legs) { passes_no_gantry_twice(road, gap, legs) }
+  claim if result is some(legs) { is_timed_early(road, legs) }
 
   legs = try search(road, gap)
   if not fits(road, gap, legs) { panic("the search only follows routes that fit") }
@@ -28,10 +38,20 @@ pub fn cheapest_route(road: Network, gap: Gap) -> List<Leg>? {
 
 // Whether the legs join the two sightings, with at least its minimum time for each link.
 pub fn fits(road: Network, gap: Gap, legs: [Leg]) -> Bool {
+  claim result == is_drivable(road, gap, legs)
+
   if legs.is_empty() or legs[0].entered != gap.left { return false }
 
   var gantry = gap.from
   for at, leg in legs {
+    invariant if at == 0 {
+      gantry == gap.from
+    } else {
+      sets_out(road, gap, legs[..at])
+        and gantry == end_of(road, legs[at - 1])
+        and soonest_exit(road, legs[at - 1]) <= exit_time(gap, legs, at - 1).micros()
+    }
+
     link = road.links[leg.link]
     if link.from != gantry or exit_time(gap, legs, at) - leg.entered < link.min_time {
       return false
@@ -51,52 +71,113 @@ pub fn exit_time(gap: Gap, legs: [Leg], at: Size) -> Moment {
 // Dijkstra's search by cost, except that a gantry can be settled several times. A dearer way to it
 // is still worth following if it gets there sooner, since it may leave time for cheaper links.
 fn search(road: Network, gap: Gap) -> List<Leg>? {
-  var queue = Heap<Partial>(), settled = List<Partial>(), soonest = Map<Gantry, Moment>()
+  claim if result is some(legs) { is_drivable(road, gap, legs) }
+  claim if result is some(legs) { passes_no_gantry_twice(road, gap, legs) }
+  claim if result is some(legs) { is_timed_early(road, legs) }
+
+  var queue = first_legs(road, gap), settled = List<Partial>(), soonest = Map<Gantry, Moment>()
   soonest[gap.from] = gap.left
 
-  // The first gantry saw the vehicle, so there's no choice of time for the first link.
-  for link in road.links_from(gap.from) {
-    if latest_entry(road, gap, link) is some(latest) and gap.left <= latest {
-      queue.push(extended(road, none, 0, Leg { link, entered: gap.left }), goes_first)
-    }
-  }
+  loop {
+    invariant all_sound(road, gap, queue.items(), settled)
+    invariant all_sound(road, gap, settled, settled)
+    invariant soonest.get(gap.from) is some(time) and time <= gap.left
+    invariant every done in settled { passes_no_gantry_twice(road, gap, done.route) }
+    invariant every done in settled { is_noted(road, done, soonest) }
 
-  while queue.pop(goes_first) is some(partial) {
+    partial = queue.pop(goes_first) else return none
+    prove is_sound(road, gap, partial, settled)
     gantry = road.links[partial.leg.link].to
     if soonest.get(gantry) is some(time) and time <= partial.earliest_arrival { continue }
+    proof new_gantry_is_no_repeat(road, gap, partial, settled, soonest)
     if gantry == gap.to { return legs_of(partial, settled) }
 
+    spec was_soonest = soonest
     soonest[gantry] = partial.earliest_arrival
-    position = settled.size
+    proof settling_stays_sound(road, gap, queue.items(), settled, partial)
+    proof settling_stays_noted(road, gap, settled, partial, was_soonest, soonest)
     settled.push(partial)
-    for link in road.links_from(gantry) {
-      latest = latest_entry(road, gap, link) else continue
+    follow(edit queue, road, gap, settled)
+  }
+}
 
-      // Entering later only helps if the price has dropped by then.
-      var entry: Moment? = partial.earliest_arrival
-      while entry is some(entered) and entered <= latest {
-        queue.push(extended(road, position, partial.cost, Leg { link, entered }), goes_first)
-        entry = road.links[link].prices.next_cheaper(road.zone, entered, latest)
-      }
-    }
+// The first gantry saw the vehicle, so there's no choice of time for the first link.
+fn first_legs(road: Network, gap: Gap) -> Heap<Partial> {
+  claim all_sound(road, gap, result.items(), [])
+
+  var queue = Heap<Partial>()
+  for link in road.links_from(gap.from) {
+    invariant all_sound(road, gap, queue.items(), [])
+
+    if latest_entry(road, gap, link) is none { continue }
+    first = extended(road, [], Leg { link, entered: gap.left })
+    proof first_leg_is_sound(road, gap, first)
+    queue.push(first, goes_first)
   }
 
-  none
+  queue
 }
 
-// The last moment to enter a link and still make the second sighting, or none if it leads
-// elsewhere.
+// Queues the ways on from the partial route that was settled last.
+fn follow(edit queue: Heap<Partial>, road: Network, gap: Gap, settled: [Partial]) {
+  proved require settled.size > 0 and is_sound(road, gap, settled[settled.size - 1], settled)
+  proved require all_sound(road, gap, queue.items(), settled)
+
+  claim all_sound(road, gap, queue.items(), settled)
+
+  for link in road.links_from(road.links[settled[settled.size - 1].leg.link].to) {
+    invariant all_sound(road, gap, queue.items(), settled)
+
+    follow_link(edit queue, road, gap, settled, link)
+  }
+}
+
+fn follow_link(edit queue: Heap<Partial>, road: Network, gap: Gap, settled: [Partial], link: Size) {
+  proved require settled.size > 0 and is_sound(road, gap, settled[settled.size - 1], settled)
+  proved require link < road.links.size
+    and road.links[link].from == end_of(road, settled[settled.size - 1].leg)
+  proved require all_sound(road, gap, queue.items(), settled)
+
+  claim all_sound(road, gap, queue.items(), settled)
+
+  latest = latest_entry(road, gap, link) else return
+  reached = settled[settled.size - 1].earliest_arrival
+
+  // Entering later only helps if the price has dropped by then.
+  var entry: Moment? = reached
+  while entry is some(entered) and entered <= latest {
+    invariant all_sound(road, gap, queue.items(), settled)
+    invariant if entry is some(time) {
+      reached <= time and is_dearer_before(road, Leg { link, entered: time }, reached.micros())
+    }
+
+    next = extended(road, settled, Leg { link, entered })
+    proof next_leg_is_sound(road, gap, settled, next)
+    queue.push(next, goes_first)
+    entry = road.links[link].prices.next_cheaper(road.zone, entered, latest)
+  }
+}
+
+// The last moment to enter a link and still make the second sighting, or none if the gap is too
+// short for that, or the link leads elsewhere.
 fn latest_entry(road: Network, gap: Gap, link: Size) -> Moment? {
+  claim if result is some(latest) {
+    gap.left <= latest and soonest_exit(road, Leg { link, entered: latest }) <= gap.arrived.micros()
+  }
+
   rest = try road.fastest_time(road.links[link].to, gap.to)
-  gap.arrived - rest - road.links[link].min_time
+  spare = gap.arrived - gap.left - rest - road.links[link].min_time
+  if spare < 0s { none } else { gap.left + spare }
 }
 
-fn extended(road: Network, previous: Size?, cost: Money, leg: Leg) -> Partial {
+// Adds a leg to the partial route that was settled last, or starts one if there's none.
+fn extended(road: Network, settled: [Partial], leg: Leg) -> Partial {
   Partial {
     leg,
-    previous,
-    cost: cost + road.price(leg.link, leg.entered),
+    previous: Size.of(settled.size - 1),
+    cost: (settled.last()?.cost else 0) + road.price(leg.link, leg.entered),
     earliest_arrival: leg.entered + road.links[leg.link].min_time,
+    route: proof_only(if settled.last() is some(last) { last.route + [leg] } else { [leg] }),
   }
 }
 
@@ -105,8 +186,18 @@ fn goes_first(a: Partial, b: Partial) -> Bool {
 }
 
 fn legs_of(last: Partial, settled: [Partial]) -> List<Leg> {
+  proved require is_linked(last, settled) and every done in settled { is_linked(done, settled) }
+
+  claim result == last.route
+
   var legs: List<Leg> = [last.leg], previous = last.previous
   while previous is some(position) {
+    invariant if previous is some(at) {
+      at < settled.size and last.route == settled[at].route + legs.reversed()
+    } else {
+      last.route == legs.reversed()
+    }
+
     legs.push(settled[position].leg)
     previous = settled[position].previous
   }
