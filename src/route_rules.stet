@@ -63,3 +63,20 @@ pub spec fn is_dearer_before(road: Network, leg: Leg, reached: Int) -> Bool {
     }
   }
 }
+
+// No other route or timing that could be driven costs less, or costs the same and could arrive
+// sooner. That leaves out routes that come back to the gantry where the vehicle was first seen.
+pub spec fn is_cheapest(road: Network, gap: Gap, legs: [Leg]) -> Bool {
+  legs.size > 0 and every other: List<Leg> {
+    if is_drivable(road, gap, other) and never_comes_back(road, gap, other) {
+      cost_of(road, legs) < cost_of(road, other)
+        or (cost_of(road, legs) == cost_of(road, other)
+          and soonest_exit(road, legs[legs.size - 1]) <= soonest_exit(road, other[other.size - 1]))
+    }
+  }
+}
+
+// Nothing could be driven between two different gantries in the time, even by way of a loop.
+pub spec fn no_route_fits(road: Network, gap: Gap) -> Bool {
+  gap.from == gap.to or every legs: List<Leg> { not is_drivable(road, gap, legs) }
+}

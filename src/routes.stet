@@ -3,7 +3,7 @@
 // A link's minimum time is only a minimum, so the vehicle may have reached a missed gantry at any
 // later time that still gets it to the second sighting. The search therefore chooses the times as
 // well as the links.
-part route_rules, proofs/routes
+part route_rules, proofs/routes, proofs/cheapest
 
 import ./money { Money }
 import ./network { Gantry, Network }
@@ -30,6 +30,7 @@ pub fn cheapest_route(road: Network, gap: Gap) -> List<Leg>? {
   claim if result is some(legs) { is_drivable(road, gap, legs) }
   claim if result is some(legs) { passes_no_gantry_twice(road, gap, legs) }
   claim if result is some(legs) { is_timed_early(road, legs) }
+  claim if result is some(legs) { is_cheapest(road, gap, legs) } else { no_route_fits(road, gap) }
 
   legs = try search(road, gap)
   if not fits(road, gap, legs) { panic("the search only follows routes that fit") }
@@ -74,9 +75,11 @@ fn search(road: Network, gap: Gap) -> List<Leg>? {
   claim if result is some(legs) { is_drivable(road, gap, legs) }
   claim if result is some(legs) { passes_no_gantry_twice(road, gap, legs) }
   claim if result is some(legs) { is_timed_early(road, legs) }
+  claim if result is some(legs) { is_cheapest(road, gap, legs) } else { no_route_fits(road, gap) }
 
   var queue = first_legs(road, gap), settled = List<Partial>(), soonest = Map<Gantry, Moment>()
   soonest[gap.from] = gap.left
+  spec var least: Money = 0
 
   loop {
     invariant all_sound(road, gap, queue.items(), settled)
@@ -84,35 +87,65 @@ fn search(road: Network, gap: Gap) -> List<Leg>? {
     invariant soonest.get(gap.from) is some(time) and time <= gap.left
     invariant every done in settled { passes_no_gantry_twice(road, gap, done.route) }
     invariant every done in settled { is_noted(road, done, soonest) }
+    invariant is_heap(queue.items(), goes_first)
+    invariant every done in settled { done.cost <= least and end_of(road, done.leg) != gap.to }
+    invariant every waiting in queue.items() { waiting.cost >= least }
+    invariant is_from_settled(road, gap, soonest, settled)
+    invariant misses_nothing(road, gap, queue.items(), settled)
 
+    spec queued = queue.items()
+    proof queue_bounds_every_route(road, gap, queued, settled)
+    proof goes_first_is_an_order(queued)
     partial = queue.pop(goes_first) else return none
+    proof permutation_has_same_items(queue.items() + [partial], queued)
     prove is_sound(road, gap, partial, settled)
     gantry = road.links[partial.leg.link].to
-    if soonest.get(gantry) is some(time) and time <= partial.earliest_arrival { continue }
+    if soonest.get(gantry) is some(time) and time <= partial.earliest_arrival {
+      proof skipping_misses_nothing(road, gap, queued, queue.items(), settled, partial)
+      continue
+    }
+
     proof new_gantry_is_no_repeat(road, gap, partial, settled, soonest)
-    if gantry == gap.to { return legs_of(partial, settled) }
+    if gantry == gap.to {
+      proof first_to_arrive_is_cheapest(road, gap, queued, partial)
+      return legs_of(partial, settled)
+    }
 
     spec was_soonest = soonest
     soonest[gantry] = partial.earliest_arrival
     proof settling_stays_sound(road, gap, queue.items(), settled, partial)
     proof settling_stays_noted(road, gap, settled, partial, was_soonest, soonest)
+    spec was_settled = settled
+    spec least = partial.cost
     settled.push(partial)
+    prove is_from_settled(road, gap, soonest, settled)
     follow(edit queue, road, gap, settled)
+    proof settling_misses_nothing(road, gap, queued, queue.items(), was_settled, partial)
   }
 }
 
 // The first gantry saw the vehicle, so there's no choice of time for the first link.
 fn first_legs(road: Network, gap: Gap) -> Heap<Partial> {
   claim all_sound(road, gap, result.items(), [])
+  claim is_heap(result.items(), goes_first)
+  claim every waiting in result.items() { waiting.cost >= 0 }
+  claim misses_nothing(road, gap, result.items(), [])
 
   var queue = Heap<Partial>()
-  for link in road.links_from(gap.from) {
+  links = road.links_from(gap.from)
+  for at, link in links {
     invariant all_sound(road, gap, queue.items(), [])
+    invariant is_heap(queue.items(), goes_first)
+    invariant every waiting in queue.items() { waiting.cost >= 0 }
+    invariant every done in 0..at {
+      is_offered(road, gap, queue.items(), 0, Leg { link: links[done], entered: gap.left })
+    }
 
     if latest_entry(road, gap, link) is none { continue }
     first = extended(road, [], Leg { link, entered: gap.left })
     proof first_leg_is_sound(road, gap, first)
-    queue.push(first, goes_first)
+    enqueue(edit queue, first)
+    prove has_match(road, queue.items(), 0, first.leg)
   }
 
   queue
@@ -120,25 +153,43 @@ fn first_legs(road: Network, gap: Gap) -> Heap<Partial> {
 
 // Queues the ways on from the partial route that was settled last.
 fn follow(edit queue: Heap<Partial>, road: Network, gap: Gap, settled: [Partial]) {
-  proved require settled.size > 0 and is_sound(road, gap, settled[settled.size - 1], settled)
-  proved require all_sound(road, gap, queue.items(), settled)
+  proved require settled.size > 0
+  spec last = settled[settled.size - 1]
+  proved require is_sound(road, gap, last, settled)
+  proved require is_in_order(road, gap, queue.items(), settled)
 
-  claim all_sound(road, gap, queue.items(), settled)
+  claim is_in_order(road, gap, queue.items(), settled)
+  claim has_all(queue.items(), old queue.items())
+  claim every link in 0..road.links.size {
+    if road.links[link].from == end_of(road, last.leg) {
+      is_followed(road, gap, queue.items(), last, link)
+    }
+  }
 
-  for link in road.links_from(road.links[settled[settled.size - 1].leg.link].to) {
-    invariant all_sound(road, gap, queue.items(), settled)
+  links = road.links_from(road.links[settled[settled.size - 1].leg.link].to)
+  for at, link in links {
+    invariant is_in_order(road, gap, queue.items(), settled)
+    invariant has_all(queue.items(), old queue.items())
+    invariant every done in 0..at { is_followed(road, gap, queue.items(), last, links[done]) }
 
+    spec before = queue.items()
     follow_link(edit queue, road, gap, settled, link)
+    prove every done in 0..at { is_followed(road, gap, queue.items(), last, links[done]) } by {
+      stays_followed(road, gap, before, queue.items(), last, links[done])
+    }
   }
 }
 
 fn follow_link(edit queue: Heap<Partial>, road: Network, gap: Gap, settled: [Partial], link: Size) {
-  proved require settled.size > 0 and is_sound(road, gap, settled[settled.size - 1], settled)
-  proved require link < road.links.size
-    and road.links[link].from == end_of(road, settled[settled.size - 1].leg)
-  proved require all_sound(road, gap, queue.items(), settled)
+  proved require settled.size > 0
+  spec last = settled[settled.size - 1]
+  proved require is_sound(road, gap, last, settled)
+  proved require link < road.links.size and road.links[link].from == end_of(road, last.leg)
+  proved require is_in_order(road, gap, queue.items(), settled)
 
-  claim all_sound(road, gap, queue.items(), settled)
+  claim is_in_order(road, gap, queue.items(), settled)
+  claim has_all(queue.items(), old queue.items())
+  claim is_followed(road, gap, queue.items(), last, link)
 
   latest = latest_entry(road, gap, link) else return
   reached = settled[settled.size - 1].earliest_arrival
@@ -146,16 +197,39 @@ fn follow_link(edit queue: Heap<Partial>, road: Network, gap: Gap, settled: [Par
   // Entering later only helps if the price has dropped by then.
   var entry: Moment? = reached
   while entry is some(entered) and entered <= latest {
-    invariant all_sound(road, gap, queue.items(), settled)
+    invariant is_in_order(road, gap, queue.items(), settled)
+    invariant has_all(queue.items(), old queue.items())
     invariant if entry is some(time) {
       reached <= time and is_dearer_before(road, Leg { link, entered: time }, reached.micros())
     }
 
+    invariant every time: Moment {
+      if reached <= time <= latest and (if entry is some(next) { time < next }) {
+        has_match(road, queue.items(), last.cost.units, Leg { link, entered: time })
+      }
+    }
+
     next = extended(road, settled, Leg { link, entered })
     proof next_leg_is_sound(road, gap, settled, next)
-    queue.push(next, goes_first)
+    enqueue(edit queue, next)
     entry = road.links[link].prices.next_cheaper(road.zone, entered, latest)
+    prove every time: Moment {
+      if entered <= time <= latest and (if entry is some(drop) { time < drop }) {
+        matches(road, next, last.cost.units, Leg { link, entered: time })
+      }
+    }
   }
+}
+
+fn enqueue(edit queue: Heap<Partial>, take partial: Partial) {
+  claim has_all(queue.items(), old queue.items()) and has_all(queue.items(), [old partial])
+  claim has_all(old queue.items() + [old partial], queue.items())
+  claim if is_heap(old queue.items(), goes_first) { is_heap(queue.items(), goes_first) }
+
+  spec all = queue.items() + [partial]
+  proof goes_first_is_an_order(all)
+  queue.push(partial, goes_first)
+  proof permutation_has_same_items(queue.items(), all)
 }
 
 // The last moment to enter a link and still make the second sighting, or none if the gap is too
@@ -163,6 +237,12 @@ fn follow_link(edit queue: Heap<Partial>, road: Network, gap: Gap, settled: [Par
 fn latest_entry(road: Network, gap: Gap, link: Size) -> Moment? {
   claim if result is some(latest) {
     gap.left <= latest and soonest_exit(road, Leg { link, entered: latest }) <= gap.arrived.micros()
+  }
+
+  claim every entered: Moment {
+    if is_worth_trying(road, gap, Leg { link, entered }) {
+      result is some(latest) and entered <= latest
+    }
   }
 
   rest = try road.fastest_time(road.links[link].to, gap.to)

@@ -75,6 +75,16 @@ test "a free loop is never driven" {
   expect route_to_d(road, "23:00:00") == "A 08:00, B 08:00"
 }
 
+test "a loop back to the first gantry isn't inferred, even if it would wait out a high price" {
+  road = in_utc([
+    link("A", "X", 60, "0"),
+    link("X", "A", 60, "0"),
+    link("A", "B", 60, "00:00=5 08:05=2"),
+    link("B", "D", 60, "1"),
+  ])
+  expect route_to_d(road, "08:10:00") == "A 08:00, B 08:01"
+}
+
 test "the check refuses a route that's too fast, broken, short, late to start or empty" {
   road = fast_or_cheap()
   gap = gap_of(road, "A", "08:00:00", "D", "08:05:00")
