@@ -26,11 +26,18 @@ pub type Network {
   claim every link in @links {
     link.from < @names.size and link.to < @names.size and link.min_time >= 1s
   }
+  claim are_distinct(@links)
   // The indexes agree with the names and the links.
   claim is_index_of(@gantries, @names)
   claim has_the_links(@roads, @links, @names.size)
   claim @fastest_to.size == @names.size
   claim every goal, seconds in @fastest_to { never_too_slow(seconds, @links, goal) }
+
+spec fn are_distinct(links: [Link]) -> Bool {
+  every later, link in links {
+    every at in 0..later { links[at].from != link.from or links[at].to != link.to }
+  }
+}
 
 spec fn is_index_of(gantries: Map<Text, Gantry>, names: [Text]) -> Bool {
   (every gantry, name in names { gantries.get(name) == gantry })
@@ -100,9 +107,25 @@ pub fn Network.new(take named: List<NamedLink>, take zone: Zone) -> Network {
     prices: link.prices,
   })
 
+  if not are_rising(links) { panic("no link is listed twice") }
   roads = roads_of(links, names.size)
   fastest_to = fastest_times(links, named.map(link => u32(link.min_seconds)), names.size)
   Network { zone, links, names, gantries, roads, fastest_to }
+}
+
+fn are_rising(links: [Link]) -> Bool {
+  claim if result { are_distinct(links) }
+
+  for at, link in links {
+    invariant are_distinct(links[..at])
+    invariant every done in 0..at {
+      (links[done].from, links[done].to) <= (links[at - 1].from, links[at - 1].to)
+    }
+
+    if at > 0 and (links[at - 1].from, links[at - 1].to) >= (link.from, link.to) { return false }
+  }
+
+  true
 }
 
 fn roads_of(links: [Link], count: Size) -> graph.Network {
@@ -144,9 +167,8 @@ fn fastest_times(links: [Link], seconds: [u32], count: Size) -> List<graph.Short
 }
 
 pub fn Network.gantry(self, name: Str) -> Gantry? {
-  claim (result is not none) == @names.has(name)
+  claim result == @names.find(name)
   claim every gantry, known in @names { (result == gantry) == (known == name) }
-  claim if result is some(gantry) { gantry < @names.size }
 
   @gantries.get(name)
 }
@@ -168,7 +190,9 @@ pub fn Network.links_from(self, gantry: Gantry) -> [u32] {
 // The position in `links` of the one that joins these gantries directly.
 pub fn Network.link_between(self, from: Gantry, to: Gantry) -> Size? {
   claim if result is some(link) { @links[link].from == from and @links[link].to == to }
-  claim (result is not none) == any link in @links { link.from == from and link.to == to }
+  claim every at, link in @links {
+    if link.from == from and link.to == to { result == at }
+  }
 
   for link in @links_from(from) {
     if @links[link].from == from and @links[link].to == to { return link }

@@ -1,8 +1,10 @@
 // Splits one vehicle's passages into trips, and each trip into priced stretches.
+part trip_rules
+
 import ./money { Price }
-import ./network { Gantry, Network }
+import ./network { Gantry, Link, Network }
 import ./passages { Passage }
-import ./routes { Gap }
+import ./routes { Gap, Leg }
 
 // Why a gap needs a person to look at it.
 pub type Reason = too_fast | no_route | same_gantry | unknown_gantry
@@ -18,6 +20,8 @@ pub type Kind =
 pub data Stretch { trip: Int, from: Text, entered: Moment, to: Text, exited: Moment, kind: Kind }
 
 pub fn Stretch.price(self) -> Price {
+  claim if @kind is :observed(price) | :inferred(price) { result == price } else { result == 0 }
+
   match @kind {
     :observed(price) | :inferred(price) => price
     :review(_) | :lone => 0
@@ -63,6 +67,9 @@ fn driving_time(road: Network, from_name: Str, to_name: Str) -> Duration? {
 
 // The stretches between two sightings that follow each other in a trip.
 fn between(road: Network, trip: Int, first: Passage, second: Passage) -> List<Stretch> {
+  claim accounts_for_gap(road, first, second, result)
+  claim every stretch in result { stretch.trip == trip and is_fairly_priced(road, stretch) }
+
   (some(from), some(to)) = (road.gantry(first.gantry), road.gantry(second.gantry))
     else return [spanning(trip, first, second, :review(:unknown_gantry))]
 
@@ -75,7 +82,7 @@ fn between(road: Network, trip: Int, first: Passage, second: Passage) -> List<St
   legs = routes.cheapest_route(road, gap)
     else return [spanning(trip, first, second, :review(why_no_route_fits(road, from, to)))]
 
-  List.filled_by(legs.size, at => Stretch {
+  inferred = List.filled_by(legs.size, at => Stretch {
     trip,
     from: road.name(road.links[legs[at].link].from),
     entered: legs[at].entered,
@@ -83,6 +90,15 @@ fn between(road: Network, trip: Int, first: Passage, second: Passage) -> List<St
     exited: routes.exit_time(gap, legs, at),
     kind: :inferred(road.price(legs[at].link, legs[at].entered)),
   })
+
+  prove are_inferred_from(road, legs, inferred)
+  prove runs_between(first, second, inferred)
+  prove every at, stretch in inferred { is_fairly_priced(road, stretch) } by {
+    prove joins(road, road.links[legs[at].link], stretch.from, stretch.to)
+  }
+
+  prove is_cheapest_route(road, gap, inferred)
+  inferred
 }
 
 fn why_no_route_fits(road: Network, from: Gantry, to: Gantry) -> Reason {
