@@ -223,8 +223,14 @@ pub proof fn Network.link_stays_in_reach(self, link: Size, goal: Gantry, after: 
   claim @is_in_reach(@links[link].from, goal, before)
 }
 
+pub spec fn Network.time_in_table(self, from: Gantry, to: Gantry) -> Duration? {
+  if from >= @names.size or to >= @names.size { return none }
+  Duration.from_seconds(try @fastest_to[to].cost(from))
+}
+
 // The time that the fastest route takes, or none if there's no route.
 pub fn Network.fastest_time(self, from: Gantry, to: Gantry) -> DrivingTime? {
+  claim if from < @names.size { result == @time_in_table(from, to) }
   claim if from == to { result == 0s }
   claim every micros: Int {
     if micros >= 0 and @is_in_reach(from, to, micros) {

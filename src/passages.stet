@@ -59,6 +59,7 @@ pub fn without_rereads(passages: [Passage], window: Duration) -> List<Passage> {
   proved require every passage in passages { passage.vehicle == passages[0].vehicle }
 
   claim result == passages.filter(passage => not is_reread(passage, passages, window))
+  claim every at in 1..result.size { result[at - 1].time <= result[at].time }
 
   // Nobody is counted twice for passing a gantry once.
   claim every first in result {
@@ -72,6 +73,8 @@ pub fn without_rereads(passages: [Passage], window: Duration) -> List<Passage> {
   var kept = List<Passage>(), last_read = Map<Text, Moment>()
   for at, passage in passages {
     invariant kept == passages[..at].filter(done => not is_reread(done, passages, window))
+    invariant every next in 1..kept.size { kept[next - 1].time <= kept[next].time }
+    invariant if kept.last() is some(last) { at > 0 and last.time <= passages[at - 1].time }
     invariant every done in 0..at {
       last_read.get(passages[done].gantry) is some(last) and passages[done].time <= last
     }

@@ -77,3 +77,79 @@ pub spec fn accounts_for_gap(
     is_cheapest_route(road, gap, stretches)
   }
 }
+
+pub spec fn allowed_for_driving(road: Network, from_name: Str, to_name: Str) -> Duration {
+  (some(from), some(to)) = (road.names.find(from_name), road.names.find(to_name)) else return 0s
+  direct = road.links.first_where(link => link.from == from and link.to == to)
+  direct?.min_time else road.time_in_table(from, to) else 0s
+}
+
+pub spec fn is_long_pause(road: Network, last: Passage, next: Passage, pause: Duration) -> Bool {
+  next.time - last.time - allowed_for_driving(road, last.gantry, next.gantry) > pause
+}
+
+// This is also true just past the last sighting, since no trip carries on there.
+pub spec fn starts_trip(road: Network, sightings: [Passage], pause: Duration, at: Int) -> Bool {
+  not 0 < at < sightings.size or is_long_pause(road, sightings[at - 1], sightings[at], pause)
+}
+
+pub spec fn trips_begun(road: Network, sightings: [Passage], pause: Duration, count: Int) -> Int {
+  range_list(0, count).count(at => starts_trip(road, sightings, pause, at))
+}
+
+// What one sighting adds to the bill: the way from the one before it in its trip, or a line of its
+// own if it's the whole trip, or nothing if it's the start of a longer one.
+pub spec fn accounts_for_sighting(
+  road: Network,
+  sightings: [Passage],
+  pause: Duration,
+  at: Int,
+  added: [Stretch],
+) -> Bool {
+  sighting = sightings.get(at) else return false
+  if any stretch in added { stretch.trip != trips_begun(road, sightings, pause, at + 1) } {
+    return false
+  }
+
+  if not starts_trip(road, sightings, pause, at) {
+    accounts_for_gap(road, sightings[at - 1], sighting, added)
+  } else if starts_trip(road, sightings, pause, at + 1) {
+    added.size == 1
+      and runs_between(sighting, sighting, added)
+      and added[0].kind
+        == if road.names.has(sighting.gantry) { Kind.lone } else { Kind.review(:unknown_gantry) }
+  } else {
+    added.is_empty()
+  }
+}
+
+// The stretches are what each of the first `count` sightings adds, in turn, and nothing else.
+pub spec fn accounts_for(
+  road: Network,
+  sightings: [Passage],
+  pause: Duration,
+  count: Int,
+  stretches: [Stretch],
+) -> Bool {
+  decreases count
+
+  if count <= 0 { return stretches.is_empty() }
+  any cut in 0..=stretches.size {
+    accounts_for(road, sightings, pause, count - 1, stretches[..cut])
+      and accounts_for_sighting(road, sightings, pause, count - 1, stretches[cut..])
+  }
+}
+
+// No time is billed twice, and within a trip each stretch starts where and when the last one ended.
+pub spec fn have_no_hole_or_overlap(stretches: [Stretch]) -> Bool {
+  (every stretch in stretches { stretch.entered <= stretch.exited })
+    and every at in 1..stretches.size { may_follow(stretches[at - 1], stretches[at]) }
+}
+
+pub spec fn may_follow(stretch: Stretch, next: Stretch) -> Bool {
+  if next.trip == stretch.trip {
+    leads_into(stretch, next)
+  } else {
+    next.trip == stretch.trip + 1 and stretch.exited <= next.entered
+  }
+}

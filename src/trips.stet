@@ -1,5 +1,5 @@
 // Splits one vehicle's passages into trips, and each trip into priced stretches.
-part trip_rules
+part trip_rules, proofs/trips
 
 import ./money { Price }
 import ./network { Gantry, Link, Network }
@@ -30,10 +30,35 @@ pub fn Stretch.price(self) -> Price {
 
 // `passages` are one vehicle's, in order and without repeats.
 pub fn stretches(road: Network, passages: [Passage], pause: Duration) -> List<Stretch> {
+  proved require every at in 1..passages.size { passages[at - 1].time <= passages[at].time }
+
+  claim accounts_for(road, passages, pause, passages.size, result)
+  claim every stretch in result { is_fairly_priced(road, stretch) }
+  claim have_no_hole_or_overlap(result)
+
   var all = List<Stretch>(), trip = 0
   for at, passage in passages {
+    invariant trip == trips_begun(road, passages, pause, at)
+    invariant accounts_for(road, passages, pause, at, all)
+    invariant every stretch in all { is_fairly_priced(road, stretch) }
+    invariant have_no_hole_or_overlap(all)
+    invariant if all.last() is some(last) {
+      at > 0
+        and last.exited <= passages[at - 1].time
+        and if last.trip == trip {
+          last.to == passages[at - 1].gantry and last.exited == passages[at - 1].time
+        } else {
+          last.trip == trip - 1
+            and not starts_trip(road, passages, pause, at)
+            and at < passages.size
+        }
+    }
+
     if at > 0 and not ends_trip(road, passages[at - 1], passage, pause) {
-      all.append(between(road, trip, passages[at - 1], passage))
+      added = between(road, trip, passages[at - 1], passage)
+      proof accounts_for_one_more(road, passages, pause, at, all, added)
+      proof joining_leaves_no_hole(all, added, trip)
+      all.append(added)
       continue
     }
 
@@ -46,7 +71,12 @@ pub fn stretches(road: Network, passages: [Passage], pause: Duration) -> List<St
         :lone
       }
 
-      all.push(spanning(trip, passage, passage, kind))
+      lone = spanning(trip, passage, passage, kind)
+      proof accounts_for_one_more(road, passages, pause, at, all, [lone])
+      proof joining_leaves_no_hole(all, [lone], trip)
+      all.push(lone)
+    } else {
+      proof accounts_for_one_more(road, passages, pause, at, all, [])
     }
   }
 
@@ -55,11 +85,18 @@ pub fn stretches(road: Network, passages: [Passage], pause: Duration) -> List<St
 
 // The pause is counted on top of the driving, so that a long link doesn't end a trip by itself.
 fn ends_trip(road: Network, last: Passage, next: Passage, pause: Duration) -> Bool {
+  claim result == is_long_pause(road, last, next, pause)
+
+  // A vehicle that's seen again within the pause is always on the same trip.
+  claim if result { next.time - last.time > pause }
+
   next.time - last.time - (driving_time(road, last.gantry, next.gantry) else 0s) > pause
 }
 
 // The minimum time of the link between two gantries, or else of the fastest route.
 fn driving_time(road: Network, from_name: Str, to_name: Str) -> Duration? {
+  claim (result else 0s) == allowed_for_driving(road, from_name, to_name)
+
   (from, to) = (try road.gantry(from_name), try road.gantry(to_name))
   if road.link_between(from, to) is some(link) { return road.links[link].min_time }
   road.fastest_time(from, to)
@@ -69,6 +106,9 @@ fn driving_time(road: Network, from_name: Str, to_name: Str) -> Duration? {
 fn between(road: Network, trip: Int, first: Passage, second: Passage) -> List<Stretch> {
   claim accounts_for_gap(road, first, second, result)
   claim every stretch in result { stretch.trip == trip and is_fairly_priced(road, stretch) }
+  claim if first.time <= second.time {
+    every stretch in result { stretch.entered <= stretch.exited }
+  }
 
   (some(from), some(to)) = (road.gantry(first.gantry), road.gantry(second.gantry))
     else return [spanning(trip, first, second, :review(:unknown_gantry))]

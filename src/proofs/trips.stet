@@ -1,0 +1,27 @@
+part of trips
+
+proof fn accounts_for_one_more(
+  road: Network,
+  sightings: [Passage],
+  pause: Duration,
+  at: Int,
+  so_far: [Stretch],
+  added: [Stretch],
+) {
+  require at >= 0 and accounts_for(road, sightings, pause, at, so_far)
+  require accounts_for_sighting(road, sightings, pause, at, added)
+
+  claim accounts_for(road, sightings, pause, at + 1, so_far + added)
+
+  prove identical((so_far + added)[..so_far.size], so_far)
+  prove identical((so_far + added)[so_far.size..], added)
+}
+
+proof fn joining_leaves_no_hole(so_far: [Stretch], added: [Stretch], trip: Int) {
+  require have_no_hole_or_overlap(so_far) and added.size > 0
+  require every stretch in added { stretch.trip == trip and stretch.entered <= stretch.exited }
+  require every at in 1..added.size { leads_into(added[at - 1], added[at]) }
+  require if so_far.last() is some(last) { may_follow(last, added[0]) }
+
+  claim have_no_hole_or_overlap(so_far + added)
+}
