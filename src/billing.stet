@@ -3,12 +3,28 @@ import time { Date }
 import ./caps { Caps, Item }
 import ./network { Network }
 import ./passages { Passage }
-import ./trips
+import ./trips { Stretch }
 
 pub data Tariff { road: Network, caps: Caps, pause: Duration, reread_window: Duration }
 
 // Each vehicle's items. Vehicles are in order of their names, and items in order of time.
 pub type Bill = Map<Text, List<Item>>
+
+// The items are just what the vehicle's own passages call for, once its rereads are dropped.
+pub spec fn is_itemized(items: [Item], vehicle: Str, ordered: [Passage], tariff: Tariff) -> Bool {
+  own = passages.of_vehicle(ordered, vehicle)
+  sightings = own.filter(passage => not passages.is_reread(passage, own, tariff.reread_window))
+  trips.accounts_for(tariff.road, sightings, tariff.pause, sightings.size, stretches_of(items))
+}
+
+// Whatever the passages were, nobody pays for a link that doesn't exist, that they couldn't have
+// driven in the time or at another time's price, and nobody pays for two links at once.
+pub spec fn is_fair(items: [Item], road: Network) -> Bool {
+  (every item in items { trips.is_fairly_priced(road, item.stretch) })
+    and trips.have_no_hole_or_overlap(stretches_of(items))
+}
+
+pub spec fn stretches_of(items: [Item]) -> [Stretch] { items.map(item => item.stretch) }
 
 pub fn rate(take arrived: List<Passage>, tariff: Tariff) -> Bill {
   // Every vehicle that was seen is billed, and no other.
@@ -24,6 +40,12 @@ pub fn rate(take arrived: List<Passage>, tariff: Tariff) -> Bill {
   claim every vehicle, items in result {
     caps.is_capped(items, tariff.road.zone, tariff.caps.of(vehicle))
   }
+
+  claim every vehicle, items in result {
+    is_itemized(items, vehicle, passages.in_order(old arrived), tariff)
+  }
+
+  claim every _, items in result { is_fair(items, tariff.road) }
 
   rate_in_order(passages.in_order(arrived), tariff)
 }
@@ -55,12 +77,19 @@ fn rate_in_order(ordered: [Passage], tariff: Tariff) -> Bill {
     caps.is_capped(items, tariff.road.zone, tariff.caps.of(vehicle))
   }
 
+  claim every vehicle, items in result { is_itemized(items, vehicle, ordered, tariff) }
+  claim every _, items in result { is_fair(items, tariff.road) }
+
   var bill = Bill()
   for own in passages.by_vehicle(ordered) {
     vehicle = own[0].vehicle
     sightings = passages.without_rereads(own, tariff.reread_window)
     stretches = trips.stretches(tariff.road, sightings, tariff.pause)
-    bill[vehicle] = caps.charge(stretches, tariff.road.zone, tariff.caps.of(vehicle))
+    items = caps.charge(stretches, tariff.road.zone, tariff.caps.of(vehicle))
+    prove identical(stretches_of(items), stretches)
+    prove is_itemized(items, vehicle, ordered, tariff)
+    prove is_fair(items, tariff.road)
+    bill[vehicle] = items
   }
 
   bill
