@@ -27,8 +27,49 @@ pub fn by<K: Key + Copy + Owned>(items: [Item], key: pure fn(Item) -> K) -> Map<
   // No cent is lost or counted twice.
   claim result.values().sum(total => total.charged.units) == items.sum(item => item.charged.units)
 
+  // There's a total for just the keys that occur. It spans their items, and counts their kinds.
+  claim every item in items { result.has(key(item)) }
+  claim every group, total in result {
+    total.first <= total.last < items.size
+      and key(items[total.first]) == group
+      and key(items[total.last]) == group
+      and every at, item in items {
+        if key(item) == group { total.first <= at <= total.last }
+      }
+  }
+
+  claim every group: K {
+    (result.get(group)?.inferred_links else 0)
+      == items.count(item => key(item) == group and item.stretch.kind is :inferred(_))
+  }
+
+  claim every group: K {
+    (result.get(group)?.review_gaps else 0)
+      == items.count(item => key(item) == group and item.stretch.kind is :review(_))
+  }
+
   var totals = Map<K, Total>()
   for at, item in items {
+    invariant every done in items[..at] { totals.has(key(done)) }
+    invariant every group, total in totals {
+      total.first <= total.last < at
+        and key(items[total.first]) == group
+        and key(items[total.last]) == group
+        and every done in 0..at {
+          if key(items[done]) == group { total.first <= done <= total.last }
+        }
+    }
+
+    invariant every group: K {
+      (totals.get(group)?.inferred_links else 0)
+        == items[..at].count(done => key(done) == group and done.stretch.kind is :inferred(_))
+    }
+
+    invariant every group: K {
+      (totals.get(group)?.review_gaps else 0)
+        == items[..at].count(done => key(done) == group and done.stretch.kind is :review(_))
+    }
+
     invariant every group: K {
       (totals.get(group)?.charged else 0).units
         == items[..at].sum(done => if key(done) == group { done.charged.units } else { 0 })
