@@ -35,7 +35,8 @@
   them goes to review.
 - Of several rereads, the first gives the time.
 - An inferred route never passes a gantry twice. Of equally cheap routes, the one that could arrive
-  first is chosen, and the order of the network's rows makes no difference.
+  first is chosen. If they still tie, it's the one whose last link starts at the first gantry by
+  name, and so on backward. The order of the network's rows makes no difference.
 - Trips are numbered from 1 for each vehicle, so late passages can renumber them.
 - A price is from 0 to 10,000,000, and a minimum time is from 1 to 4,294,967,295 whole seconds.
   Amounts are never rounded, so a fraction of a cent is refused.

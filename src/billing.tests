@@ -1,6 +1,6 @@
 import random
 import ./helpers { in_utc, link, sightings }
-import ./model { Road }
+import ./model { World }
 import ./money { Money }
 
 test "each vehicle has its own trips and its own cap" {
@@ -15,22 +15,23 @@ test "each vehicle has its own trips and its own cap" {
 }
 
 // What the spec asks for two sightings in one trip, before the cap.
-fn gap_cents(roads: [Road], first: Passage, second: Passage) -> Int {
-  (left, arrived) = (model.minute_of(first.time), model.minute_of(second.time))
-  for road in roads {
-    if road.from == first.gantry and road.to == second.gantry and road.minutes <= arrived - left {
-      return road.cents_at(left)
+fn gap_cents(world: World, first: Passage, second: Passage) -> Int {
+  (left, arrived) = (world.clocks.tick_of(first.time), world.clocks.tick_of(second.time))
+  for road in world.roads {
+    if road.from == first.gantry and road.to == second.gantry and road.ticks <= arrived - left {
+      return world.cents_at(road, left)
     }
   }
 
-  model.cheapest_cents(roads, [first.gantry], left, second.gantry, arrived) else 0
+  steps = world.best_route(first.gantry, left, second.gantry, arrived) else return 0
+  steps.sum(step => step.cents)
 }
 
 test "a shuffled, repeated journey over midnight is priced and capped as the model says" (
   seed: u32,
 ) {
   var rng = random.new(seed)
-  roads = model.random_roads(edit rng)
+  world = model.random_world(edit rng, :midnight)
   cap = rng.below(200)
 
   var journey = List<Passage>(), minute = 0
@@ -38,7 +39,7 @@ test "a shuffled, repeated journey over midnight is priced and capped as the mod
     minute += 1 + rng.below(8)
     journey.push(Passage {
       vehicle: "CAR",
-      time: model.moment_of(minute),
+      time: world.clocks.moment_of(minute),
       gantry: model.gantry_names[rng.below(6)],
     })
   }
@@ -48,11 +49,11 @@ test "a shuffled, repeated journey over midnight is priced and capped as the mod
   rng.shuffle(edit arrived)
 
   limits = Caps { standard: Money.units(cap), by_vehicle: Map() }
-  road = in_utc(roads.map(one => one.link()))
+  road = world.network()
   items = rate(arrived, Tariff { road, caps: limits, pause: 30m, reread_window: 10s })["CAR"]
 
   var expected = 0
-  for at in 1..journey.size { expected += gap_cents(roads, journey[at - 1], journey[at]) }
+  for at in 1..journey.size { expected += gap_cents(world, journey[at - 1], journey[at]) }
   expect items.sum(item => item.stretch.price().units) == expected
 
   // The items cover the whole journey, with no hole and no overlap.
@@ -62,10 +63,12 @@ test "a shuffled, repeated journey over midnight is priced and capped as the mod
     (gantry, time) = (item.stretch.to, item.stretch.exited)
   }
 
-  expect gantry == journey[journey.size - 1].gantry and time == model.moment_of(minute)
+  expect gantry == journey[journey.size - 1].gantry and time == world.clocks.moment_of(minute)
 
   for is_after_midnight in [false, true] {
-    day = items.filter(item => (model.minute_of(item.stretch.entered) >= 10) == is_after_midnight)
+    day = items.filter(
+      item => (world.clocks.tick_of(item.stretch.entered) >= model.turn_tick) == is_after_midnight
+    )
     expect day.sum(item => item.charged.units)
       == min(cap, day.sum(item => item.stretch.price().units))
   }

@@ -27,12 +27,12 @@ test "a gantry is known by its exact name" {
 
 test "the fastest time is that of the fastest of all routes" (seed: u32) {
   var rng = random.new(seed)
-  roads = model.random_roads(edit rng)
-  road = in_utc(roads.map(one => one.link()))
+  world = model.random_world(edit rng, :odd_offset)
+  road = world.network()
   for from in road.names {
     for to in road.names {
-      minutes = road.fastest_time(gantry(road, from), gantry(road, to)).map(time => time / 1m)
-      expect minutes == model.fastest_minutes(roads, [from], to)
+      expect road.fastest_time(gantry(road, from), gantry(road, to)).map(time => time.seconds())
+        == world.fastest_ticks([from], to).map(ticks => ticks * world.clocks.tick_seconds)
     }
   }
 }

@@ -1,7 +1,7 @@
 import random
 import zone
 import ./helpers { at, gantry, in_utc, link }
-import ./model
+import ./model { Clocks }
 import ./network { NamedLink }
 
 fn gap_of(road: Network, from: Str, left: Str, to: Str, arrived: Str) -> Gap {
@@ -102,24 +102,31 @@ test "the check refuses a route that's too fast, broken, short, late to start or
   expect not fits(road, slow, [first, Leg { link: c_d, entered: at("08:03:00") }])
 }
 
-test "the route costs what the cheapest of all routes and timings does" (seed: u32) {
+test "the route, its times and its prices are the best of all routes and timings" (seed: u32) {
   var rng = random.new(seed)
-  roads = model.random_roads(edit rng)
-  road = in_utc(roads.map(one => one.link()))
-  for from in model.gantry_names {
-    for to in model.gantry_names {
-      left = rng.below(16)
-      arrived = left + rng.below(16)
-      gap = Gap {
-        from: road.gantry(from) else continue,
-        left: model.moment_of(left),
-        to: road.gantry(to) else continue,
-        arrived: model.moment_of(arrived),
-      }
+  for clocks in Clocks.all {
+    world = model.random_world(edit rng, clocks)
+    road = world.network()
+    for from in road.names {
+      for to in road.names {
+        left = rng.below(16)
+        arrived = left + rng.below(16)
+        gap = Gap {
+          from: gantry(road, from),
+          left: clocks.moment_of(left),
+          to: gantry(road, to),
+          arrived: clocks.moment_of(arrived),
+        }
 
-      cents = cheapest_route(road, gap)
-        .map(legs => legs.sum(leg => road.price(leg.link, leg.entered).units))
-      expect cents == model.cheapest_cents(roads, [from], left, to, arrived)
+        found = cheapest_route(road, gap).map(legs => legs.map(leg => {
+          cents = road.price(leg.link, leg.entered).units
+          "{road.name(road.links[leg.link].to)} {leg.entered} {cents}"
+        }))
+
+        expect found == world.best_route(from, left, to, arrived).map(steps => {
+          steps.map(step => "{step.to} {clocks.moment_of(step.entered)} {step.cents}")
+        })
+      }
     }
   }
 }
