@@ -1,5 +1,8 @@
 // These tests run the real main on a simulated machine, with the files in example/.
+import random
 import server/scenarios { CommandResult, run_command, start_command, write_file }
+import ./bill_model
+import ./model { Clocks }
 
 const network_file: [u8] = embed "../example/network.csv"
 const caps_file: [u8] = embed "../example/caps.csv"
@@ -74,6 +77,29 @@ test "the example's trips, days and gaps for review" with scenarios {
     expect run_command("{command} trips") == CommandResult { stdout: trips, stderr: summary }
     expect run_command("{command} days") == CommandResult { stdout: days, stderr: summary }
     expect run_command("{command} review") == CommandResult { stdout: review, stderr: summary }
+  })
+}
+
+test "every report is the model's, for random traffic across midnight and clock changes" (seed: u32)
+    with scenarios {
+  with_tool(() => {
+    var rng = random.new(seed)
+    for clocks in Clocks.all {
+      world = model.random_world(edit rng, clocks)
+      if world.roads.is_empty() { continue }  // The command refuses a network with no links.
+      traffic = bill_model.random_traffic(edit rng, world)
+      (early, late) = traffic.passage_files(edit rng)
+      write_file("network.csv", traffic.network_file())
+      write_file("caps.csv", traffic.caps_file())
+      write_file("early.csv", early)
+      write_file("late.csv", late)
+
+      command = "--network network.csv --caps caps.csv {traffic.options()} late.csv early.csv"
+      (expected, stderr) = traffic.expected()
+      for (report, stdout) in expected {
+        expect run_command("{command} --report {report}") == CommandResult { stdout, stderr }
+      }
+    }
   })
 }
 

@@ -1,0 +1,277 @@
+// A slow, obvious model of the whole command, from the rules in README.md and NOTES.md: random
+// traffic on a model road, the files that describe it, and the reports that they should give.
+import random { Rng }
+import zone
+import ./model { World, amount_text }
+
+data Sighting { vehicle: Text, tick: Int, gantry: Text }
+
+// Caps are in cents, and the pause and the reread window are in ticks.
+pub data Traffic {
+  world: World,
+  seen: List<Sighting>,
+  standard_cap: Int,
+  van_cap: Int,
+  pause: Int,
+  window: Int,
+}
+
+const vehicles: [Str; 3] = ["CAR", "CAR2", "VAN"]
+
+// Sightings may be at the same instant, at the same gantry, or at one that isn't in the network.
+pub fn random_traffic(edit rng: Rng, world: World) -> Traffic {
+  var seen = List<Sighting>()
+  for vehicle in vehicles {
+    var tick = rng.below(6), gantry = "A"
+    for _ in 0..rng.below(10) {
+      tick += rng.below(if rng.below(5) == 0 { 16 } else { 7 })
+      if rng.below(5) > 0 { gantry = model.gantry_names[rng.below(6)] }
+      if rng.below(15) == 0 { gantry = "X" }
+      seen.push(Sighting { vehicle, tick, gantry })
+    }
+  }
+
+  Traffic {
+    world,
+    seen,
+    standard_cap: rng.below(100),
+    van_cap: rng.below(200),
+    pause: rng.below(8),
+    window: rng.below(3),
+  }
+}
+
+pub fn Traffic.options(self) -> Text {
+  clocks = @world.clocks
+  (pause, window) = (@pause * clocks.tick_seconds, @window * clocks.tick_seconds)
+  "--zone {clocks.zone} --pause {pause}s --reread-window {window}s"
+}
+
+pub fn Traffic.network_file(self) -> Text {
+  file("from,to,min_seconds,prices", @world.roads.map(road => {
+    "{road.from},{road.to},{road.ticks * @world.clocks.tick_seconds},{road.prices_text()}"
+  }))
+}
+
+pub fn Traffic.caps_file(self) -> Text {
+  file("vehicle,cap", ["Van,{amount_text(@van_cap)}", "*,{amount_text(@standard_cap)}"])
+}
+
+// Each sighting once or twice, in any order, and with its plate and its time spelled either way.
+pub fn Traffic.passage_files(self, edit rng: Rng) -> (Text, Text) {
+  var lines = List<Text>()
+  for sighting in @seen {
+    for _ in 0..1 + rng.below(2) {
+      plate = if rng.below(2) == 0 { sighting.vehicle } else { sighting.vehicle.lower_ascii() }
+      time = if rng.below(2) == 0 {
+        @timestamp(sighting.tick)
+      } else {
+        "{@world.clocks.moment_of(sighting.tick)}"
+      }
+
+      lines.push("{plate},{sighting.gantry},{time}")
+    }
+  }
+
+  rng.shuffle(edit lines)
+  cut = rng.below(lines.size + 1)
+  (file("vehicle,gantry,time", lines[..cut]), file("vehicle,gantry,time", lines[cut..]))
+}
+
+fn file(header: Str, lines: [Text]) -> Text {
+  "{header}\n" + lines.map(line => "{line}\n").join("")
+}
+
+fn Traffic.on_the_clock(self, pattern: Str, tick: Int) -> Text {
+  zone.format(pattern, @world.clocks.moment_of(tick) + @world.clocks.offset_at(tick) * 1m)
+}
+
+fn Traffic.timestamp(self, tick: Int) -> Text {
+  offset = @world.clocks.offset_at(tick)
+  (sign, minutes) = (if offset < 0 { "-" } else { "+" }, offset.abs())
+  "{@on_the_clock("%FT%T", tick)}{sign}{(minutes / 60).zero_pad(2)}:{(minutes % 60).zero_pad(2)}"
+}
+
+// A line of the bill.
+data Line {
+  from: Text,
+  entered: Int,
+  to: Text,
+  exited: Int,
+  kind: Text,
+  reason: Text = "",
+  price: Int = 0,
+  vehicle: Text = "",
+  trip: Int = 0,
+  day: Text = "",
+  charged: Int = 0,
+}
+
+fn Traffic.is_known(self, gantry: Str) -> Bool {
+  @world.roads.any(road => road.from == gantry or road.to == gantry)
+}
+
+fn Traffic.trips_of(self, vehicle: Str) -> List<List<Sighting>> {
+  var own = List<Sighting>()
+  for sighting in @seen {
+    if sighting.vehicle == vehicle { own.push_unique(sighting) }
+  }
+
+  var trips = List<List<Sighting>>()
+  for next in own.sorted_by(sighting => (sighting.tick, sighting.gantry[..])) {
+    if own.any(other => other.gantry == next.gantry and 0 < next.tick - other.tick <= @window) {
+      continue
+    }
+
+    if trips.last()?.last() is some(last)
+        and next.tick - last.tick <= @driving(last.gantry, next.gantry) + @pause {
+      trips[trips.size - 1].push(next)
+    } else {
+      trips.push([next])
+    }
+  }
+
+  trips
+}
+
+fn Traffic.driving(self, from: Str, to: Str) -> Int {
+  direct = @world.roads.first_where(road => road.from == from and road.to == to)
+  direct?.ticks else @world.fastest_ticks([from], to) else 0
+}
+
+fn unbilled(first: Sighting, second: Sighting, kind: Str, reason: Str) -> List<Line> {
+  [
+    Line {
+      from: first.gantry,
+      entered: first.tick,
+      to: second.gantry,
+      exited: second.tick,
+      kind,
+      reason,
+    },
+  ]
+}
+
+fn Traffic.gap_lines(self, first: Sighting, second: Sighting) -> List<Line> {
+  (from, left, to, arrived) = (first.gantry, first.tick, second.gantry, second.tick)
+  if not @is_known(from) or not @is_known(to) {
+    return unbilled(first, second, "review", "unknown_gantry")
+  }
+
+  if from == to { return unbilled(first, second, "review", "same_gantry") }
+  if @world.fastest_ticks([from], to) is none {
+    return unbilled(first, second, "review", "no_route")
+  }
+
+  for road in @world.roads {
+    if road.from == from and road.to == to and road.ticks <= arrived - left {
+      return [
+        Line {
+          from,
+          entered: left,
+          to,
+          exited: arrived,
+          kind: "observed",
+          price: @world.cents_at(road, left),
+        },
+      ]
+    }
+  }
+
+  steps = @world.best_route(from, left, to, arrived)
+    else return unbilled(first, second, "review", "too_fast")
+  List.filled_by(steps.size, at => Line {
+    from: steps[at].from,
+    entered: steps[at].entered,
+    to: steps[at].to,
+    exited: steps.get(at + 1)?.entered else arrived,
+    kind: "inferred",
+    price: steps[at].cents,
+  })
+}
+
+fn Traffic.trip_lines(self, trip: [Sighting]) -> List<Line> {
+  if trip is [only] {
+    if @is_known(only.gantry) { return unbilled(only, only, "lone", "") }
+    return unbilled(only, only, "review", "unknown_gantry")
+  }
+
+  var lines = List<Line>()
+  for at in 1..trip.size { lines += @gap_lines(trip[at - 1], trip[at]) }
+  lines
+}
+
+fn Traffic.cap_of(self, vehicle: Str) -> Int {
+  if vehicle == "VAN" { @van_cap } else { @standard_cap }
+}
+
+fn Traffic.bill(self) -> List<Line> {
+  var bill = List<Line>()
+  for vehicle in vehicles {
+    for at, trip in @trips_of(vehicle) {
+      for line in @trip_lines(trip) {
+        day = @on_the_clock("%F", line.entered)
+        spent =
+          bill.filter(done => done.vehicle == vehicle and done.day == day).sum(done => done.charged)
+        charged = min(line.price, @cap_of(vehicle) - spent)
+        bill.push(Line { ..line, vehicle, trip: at + 1, day, charged })
+      }
+    }
+  }
+
+  bill
+}
+
+// Each report's name and text, and the summary that goes with all of them.
+pub fn Traffic.expected(self) -> (List<(Text, Text)>, Text) {
+  bill = @bill()
+  reviews = bill.filter(line => line.kind == "review")
+
+  items = file(
+    "vehicle,trip,day,from,to,entered,exited,kind,reason,price,cap_discount,charged",
+    bill.map(
+      line => "{line.vehicle},{line.trip},{line.day},{@span([line])},{line.kind},{line.reason},{amounts([line])}"
+    ),
+  )
+
+  trips = file(
+    "vehicle,trip,from,to,entered,exited,inferred_links,review_gaps,price,cap_discount,charged",
+    bill
+      .group_by(line => "{line.vehicle},{line.trip}")
+      .map((key, lines) => "{key},{@span(lines)},{totals(lines)}"),
+  )
+
+  days = file(
+    "vehicle,day,cap,inferred_links,review_gaps,price,cap_discount,charged",
+    bill.group_by(line => "{line.vehicle},{line.day}").map((key, lines) => {
+      "{key},{amount_text(@cap_of(lines[0].vehicle))},{totals(lines)}"
+    }),
+  )
+
+  review = file(
+    "vehicle,trip,from,to,entered,exited,reason",
+    reviews.map(line => "{line.vehicle},{line.trip},{@span([line])},{line.reason}"),
+  )
+
+  billed = vehicles.count(vehicle => @seen.any(sighting => sighting.vehicle == vehicle))
+  charged = amount_text(bill.sum(line => line.charged))
+  gaps = reviews.size.with_noun("gap", "gaps")
+  summary =
+    "gantry: {billed.with_noun("vehicle", "vehicles")}, {charged} charged, {gaps} for review\n"
+  ([("items", items), ("trips", trips), ("days", days), ("review", review)], summary)
+}
+
+fn Traffic.span(self, lines: [Line]) -> Text {
+  (first, last) = (lines[0], lines[lines.size - 1])
+  "{first.from},{last.to},{@timestamp(first.entered)},{@timestamp(last.exited)}"
+}
+
+fn totals(lines: [Line]) -> Text {
+  inferred = lines.count(line => line.kind == "inferred")
+  "{inferred},{lines.count(line => line.kind == "review")},{amounts(lines)}"
+}
+
+fn amounts(lines: [Line]) -> Text {
+  (price, charged) = (lines.sum(line => line.price), lines.sum(line => line.charged))
+  [price, price - charged, charged].map(amount_text).join(",")
+}
