@@ -77,8 +77,9 @@ pub fn read_caps(text: Str) -> Caps {
   Caps { standard, by_vehicle }
 }
 
-// Cameras and staff differ in how they capitalize a plate, which mustn't give it a second cap.
-fn vehicle_id(cell: Str) -> Text { unicode.upper(cell) }
+// Cameras and staff differ in how they capitalize a plate and encode its accents, which mustn't
+// give it a second cap.
+fn vehicle_id(cell: Str) -> Text { unicode.nfc(unicode.upper(unicode.nfd(cell))) }
 
 // Calls `handle` with each row's cells for these columns, in that order, trimmed and not empty.
 fn for_each_row(text: Str, columns: [Str], handle: fn([Str]) fails BadRow) {

@@ -121,6 +121,23 @@ test "the pause and the reread window can be set" with scenarios {
   })
 }
 
+test "a plate has one bill and one cap, whether its accent is one character or two" with scenarios {
+  with_tool(() => {
+    (one, two) = ("\u{d6}L", "o\u{308}l")
+    write_file("caps.csv", "vehicle,cap\n*,8\n{two},1.50\n")
+    write_file(
+      "odd.csv",
+      "vehicle,gantry,time\n"
+        + [one, two]
+          .map(plate => "{plate},SOUTH,2027-01-04T08:00:00Z\n{plate},PORT,2027-01-04T08:04:00Z\n")
+          .join(""),
+    )
+
+    expect run_command("{tariff} odd.csv --report days").stdout.lines()[1..]
+      == ["{one},2027-01-04,1.50,0,0,2.00,0.50,1.50"]
+  })
+}
+
 test "a name can't run as a spreadsheet's formula" with scenarios {
   with_tool(() => {
     write_file("odd.csv", "vehicle,gantry,time\n=1+1,PORT,2027-01-04T08:00:00Z\n")
