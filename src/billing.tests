@@ -14,6 +14,16 @@ test "each vehicle has its own trips and its own cap" {
   expect bill["VAN"].map(item => "{item.charged}") == ["4.00", "3.00"]
 }
 
+test "a pause counts from the first of a gantry's rereads, so a long jam under it ends the trip" {
+  var arrived = sightings("B 08:37:00")
+  for minute in 0..=35 { arrived += sightings("A 08:{minute.zero_pad(2)}:00") }
+
+  limits = Caps { standard: 5, by_vehicle: Map() }
+  road = in_utc([link("A", "B", 60, "4")])
+  bill = rate(arrived, Tariff { road, caps: limits, pause: 30m, reread_window: 1m })
+  expect bill["CAR"].map(item => "{item.stretch.trip} {item.stretch.kind}") == ["1 lone", "2 lone"]
+}
+
 // What the spec asks for two sightings in one trip, before the cap.
 fn gap_cents(world: World, first: Passage, second: Passage) -> Int {
   (left, arrived) = (world.clocks.tick_of(first.time), world.clocks.tick_of(second.time))

@@ -55,6 +55,12 @@ test "caps need a standard one, and only one for each vehicle" {
   ) fails Invalid { line: 4, .. }
 }
 
+test "an amount with a decimal comma, or a column that's there twice, isn't guessed at" {
+  expect read_caps("vehicle,cap\n*,8,50\n") fails Invalid { line: 2, .. }
+  expect read_links("{links_header}A,B,60,1,50\n") fails Invalid { line: 2, .. }
+  expect read_caps("vehicle,cap,Cap\n*,8,9\n") fails Invalid { line: 1, .. }
+}
+
 test "a damaged file is read or refused, and never panics" (position: u8, replacement: Char?) {
   var chars = "vehicle,gantry,time,cap,from,to,min_seconds,prices\n*,A,2027-01-05T08:00:00Z,5,A,B,60,00:00=1 07:00=2\n".char_list()
   at = Int(position) % chars.size

@@ -113,6 +113,33 @@ test "no passages give an empty bill" with scenarios {
   })
 }
 
+test "by default a trip ends after 30 minutes, and a reread is within a minute" with scenarios {
+  with_tool(() => {
+    write_file(
+      "edges.csv",
+      """
+        vehicle,gantry,time
+        PAUSE1,SOUTH,2027-01-04T08:00:00Z
+        PAUSE1,PORT,2027-01-04T08:33:00Z
+        PAUSE2,SOUTH,2027-01-04T08:00:00Z
+        PAUSE2,PORT,2027-01-04T08:33:00.000001Z
+        READ1,PORT,2027-01-04T08:00:00Z
+        READ1,PORT,2027-01-04T08:01:00Z
+        READ2,PORT,2027-01-04T08:00:00Z
+        READ2,PORT,2027-01-04T08:01:00.5Z
+        """,
+    )
+
+    expect run_command("{tariff} edges.csv").stdout.lines()[1..] == [
+      "PAUSE1,1,2027-01-04,SOUTH,PORT,2027-01-04T09:00:00+01:00,2027-01-04T09:33:00+01:00,observed,,2.00,0.00,2.00",
+      "PAUSE2,1,2027-01-04,SOUTH,SOUTH,2027-01-04T09:00:00+01:00,2027-01-04T09:00:00+01:00,lone,,0.00,0.00,0.00",
+      "PAUSE2,2,2027-01-04,PORT,PORT,2027-01-04T09:33:00.000001+01:00,2027-01-04T09:33:00.000001+01:00,lone,,0.00,0.00,0.00",
+      "READ1,1,2027-01-04,PORT,PORT,2027-01-04T09:00:00+01:00,2027-01-04T09:00:00+01:00,lone,,0.00,0.00,0.00",
+      "READ2,1,2027-01-04,PORT,PORT,2027-01-04T09:00:00+01:00,2027-01-04T09:01:00.500+01:00,review,same_gantry,0.00,0.00,0.00",
+    ]
+  })
+}
+
 test "the pause and the reread window can be set" with scenarios {
   with_tool(() => {
     expect run_command("{tariff} monday.csv --pause 10h").stdout
@@ -142,6 +169,14 @@ test "a name can't run as a spreadsheet's formula" with scenarios {
   with_tool(() => {
     write_file("odd.csv", "vehicle,gantry,time\n=1+1,PORT,2027-01-04T08:00:00Z\n")
     expect run_command("{tariff} odd.csv").stdout.contains("'=1+1")
+  })
+}
+
+test "a comma or a quote in a name doesn't shift the columns" with scenarios {
+  with_tool(() => {
+    write_file("odd.csv", "vehicle,gantry,time\n\"A,\"\"1\",PORT,2027-01-04T08:00:00Z\n")
+    expect run_command("{tariff} odd.csv --report days").stdout.lines()[1..]
+      == [`"A,""1",2027-01-04,8.00,0,0,0.00,0.00,0.00`]
   })
 }
 
