@@ -117,7 +117,6 @@ fn are_rising(links: [Link]) -> Bool {
   claim if result { are_distinct(links) }
 
   for at, link in links {
-    invariant are_distinct(links[..at])
     invariant every done in 0..at {
       (links[done].from, links[done].to) <= (links[at - 1].from, links[at - 1].to)
     }
@@ -145,25 +144,7 @@ fn fastest_times(links: [Link], seconds: [u32], count: Size) -> List<graph.Short
 
   edges = links.map(link => (Int(link.to), Int(link.from)))
   backward = graph.Network.from_edges(count, edges) else panic("there are fewer than 2^30 links")
-  var all = List<graph.ShortestPaths>()
-  for goal in 0..count {
-    invariant all.size == goal and every done, times in all { never_too_slow(times, links, done) }
-
-    times = backward.shortest_paths([goal], seconds)
-    prove every at, link in links {
-      if times.cost(link.to) is some(rest) and rest <= longest_gap_seconds {
-        times.cost(link.from) is some(whole) and whole <= rest + seconds[at]
-      }
-    } by {
-      prove edges[at].0 == link.to and edges[at].1 == link.from
-      prove backward.has_numbered_edge(link.to, link.from, at)
-      prove backward.out_edges_are_relaxed(times, link.to, seconds)
-    }
-
-    all.push(times)
-  }
-
-  all
+  List.filled_by(count, goal => backward.shortest_paths([goal], seconds))
 }
 
 pub fn Network.gantry(self, name: Str) -> Gantry? {

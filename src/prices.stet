@@ -100,11 +100,6 @@ pub fn Schedule.next_cheaper(self, local: Zone, moment: Moment, latest: Moment) 
 
   var change = @next_change(local, moment)
   while change <= latest {
-    invariant moment <= change
-    invariant every later: Moment {
-      if moment <= later < change { @in_force(local, later) >= now }
-    }
-
     if @price_at(local, change) < price { return change }
     change = @next_change(local, change)
   }
@@ -127,10 +122,7 @@ fn Schedule.next_change(self, local: Zone, moment: Moment) -> Moment {
       @in_force(local, later) == @in_force(local, moment)
     }
   } by {
-    prove band_ends <= 24h
     clock_runs_on(local, moment, later)
-    @holds_through_band(local, moment, @band_at(clock))
-    @holds_through_band(local, later, @band_at(clock))
   }
 
   if local.next_change(moment) is some(clock_change) {

@@ -83,14 +83,17 @@ fn search(road: Network, gap: Gap) -> List<Leg>? {
 
   loop {
     invariant all_sound(road, gap, queue.items(), settled)
-    invariant all_sound(road, gap, settled, settled)
     invariant soonest.get(gap.from) is some(time) and time <= gap.left
     invariant every done in settled { passes_no_gantry_twice(road, gap, done.route) }
-    invariant every done in settled { is_noted(road, done, soonest) }
     invariant is_heap(queue.items(), goes_first)
     invariant every done in settled { done.cost <= least and end_of(road, done.leg) != gap.to }
     invariant every waiting in queue.items() { waiting.cost >= least }
     invariant is_from_settled(road, gap, soonest, settled)
+
+    // This is why no route passes a gantry twice.
+    invariant every done in settled { is_noted(road, done, soonest) }
+
+    // This is why the first route to arrive is the cheapest.
     invariant misses_nothing(road, gap, queue.items(), settled)
 
     spec queued = queue.items()
@@ -98,7 +101,6 @@ fn search(road: Network, gap: Gap) -> List<Leg>? {
     proof goes_first_is_an_order(queued)
     partial = queue.pop(goes_first) else return none
     proof permutation_has_same_items(queue.items() + [partial], queued)
-    prove is_sound(road, gap, partial, settled)
     gantry = road.links[partial.leg.link].to
     if soonest.get(gantry) is some(time) and time <= partial.earliest_arrival {
       proof skipping_misses_nothing(road, gap, queued, queue.items(), settled, partial)
@@ -106,10 +108,7 @@ fn search(road: Network, gap: Gap) -> List<Leg>? {
     }
 
     proof new_gantry_is_no_repeat(road, gap, partial, settled, soonest)
-    if gantry == gap.to {
-      proof first_to_arrive_is_cheapest(road, gap, queued, partial)
-      return legs_of(partial, settled)
-    }
+    if gantry == gap.to { return legs_of(partial, settled) }
 
     spec was_soonest = soonest
     soonest[gantry] = partial.earliest_arrival
@@ -118,7 +117,6 @@ fn search(road: Network, gap: Gap) -> List<Leg>? {
     spec was_settled = settled
     spec least = partial.cost
     settled.push(partial)
-    prove is_from_settled(road, gap, soonest, settled)
     follow(edit queue, road, gap, settled)
     proof settling_misses_nothing(road, gap, queued, queue.items(), was_settled, partial)
   }
@@ -134,9 +132,6 @@ fn first_legs(road: Network, gap: Gap) -> Heap<Partial> {
   var queue = Heap<Partial>()
   links = road.links_from(gap.from)
   for at, link in links {
-    invariant all_sound(road, gap, queue.items(), [])
-    invariant is_heap(queue.items(), goes_first)
-    invariant every waiting in queue.items() { waiting.cost >= 0 }
     invariant every done in 0..at {
       is_offered(road, gap, queue.items(), 0, Leg { link: links[done], entered: gap.left })
     }
@@ -145,7 +140,6 @@ fn first_legs(road: Network, gap: Gap) -> Heap<Partial> {
     first = extended(road, [], Leg { link, entered: gap.left })
     proof first_leg_is_sound(road, gap, first)
     enqueue(edit queue, first)
-    prove has_match(road, queue.items(), 0, first.leg)
   }
 
   queue
@@ -168,10 +162,6 @@ fn follow(edit queue: Heap<Partial>, road: Network, gap: Gap, settled: [Partial]
 
   links = road.links_from(road.links[settled[settled.size - 1].leg.link].to)
   for at, link in links {
-    invariant is_in_order(road, gap, queue.items(), settled)
-    invariant has_all(queue.items(), old queue.items())
-    invariant every done in 0..at { is_followed(road, gap, queue.items(), last, links[done]) }
-
     spec before = queue.items()
     follow_link(edit queue, road, gap, settled, link)
     prove every done in 0..at { is_followed(road, gap, queue.items(), last, links[done]) } by {
@@ -197,8 +187,6 @@ fn follow_link(edit queue: Heap<Partial>, road: Network, gap: Gap, settled: [Par
   // Entering later only helps if the price has dropped by then.
   var entry: Moment? = reached
   while entry is some(entered) and entered <= latest {
-    invariant is_in_order(road, gap, queue.items(), settled)
-    invariant has_all(queue.items(), old queue.items())
     invariant if entry is some(time) {
       reached <= time and is_dearer_before(road, Leg { link, entered: time }, reached.micros())
     }
@@ -226,10 +214,7 @@ fn enqueue(edit queue: Heap<Partial>, take partial: Partial) {
   claim has_all(old queue.items() + [old partial], queue.items())
   claim if is_heap(old queue.items(), goes_first) { is_heap(queue.items(), goes_first) }
 
-  spec all = queue.items() + [partial]
-  proof goes_first_is_an_order(all)
   queue.push(partial, goes_first)
-  proof permutation_has_same_items(queue.items(), all)
 }
 
 // The last moment to enter a link and still make the second sighting, or none if the gap is too

@@ -137,7 +137,6 @@ fn between(road: Network, trip: Int, first: Passage, second: Passage) -> List<St
     prove joins(road, road.links[legs[at].link], stretch.from, stretch.to)
   }
 
-  prove is_cheapest_route(road, gap, inferred)
   inferred
 }
 

@@ -106,19 +106,6 @@ proof fn goes_first_is_an_order(partials: [Partial]) {
   claim is_strict_weak_order(partials, goes_first)
 }
 
-proof fn stays_offered(
-  road: Network,
-  gap: Gap,
-  before: [Partial],
-  after: [Partial],
-  spent: Int,
-  leg: Leg,
-) {
-  require can_replace(road, gap, after, before) and is_offered(road, gap, before, spent, leg)
-
-  claim is_offered(road, gap, after, spent, leg)
-}
-
 proof fn stays_followed(
   road: Network,
   gap: Gap,
@@ -131,15 +118,6 @@ proof fn stays_followed(
   require is_followed(road, gap, before, done, link)
 
   claim is_followed(road, gap, after, done, link)
-
-  prove can_replace(road, gap, after, before)
-  prove every entered: Moment {
-    if done.earliest_arrival <= entered {
-      is_offered(road, gap, after, done.cost.units, Leg { link, entered })
-    }
-  } by {
-    stays_offered(road, gap, before, after, done.cost.units, Leg { link, entered })
-  }
 }
 
 proof fn replacing_misses_nothing(
@@ -155,22 +133,12 @@ proof fn replacing_misses_nothing(
   claim has_every_start(road, gap, after)
   claim every done in settled { has_every_way_on(road, gap, after, done) }
 
-  prove every link in 0..road.links.size {
-    if road.links[link].from == gap.from {
-      is_offered(road, gap, after, 0, Leg { link, entered: gap.left })
-    }
-  } by {
-    stays_offered(road, gap, queued + settled, after, 0, Leg { link, entered: gap.left })
-  }
-
   prove every done in settled { has_every_way_on(road, gap, after, done) } by {
     prove has_every_way_on(road, gap, queued + settled, done)
     prove every link in 0..road.links.size {
       if road.links[link].from == end_of(road, done.leg) {
         is_followed(road, gap, after, done, link)
       }
-    } by {
-      stays_followed(road, gap, queued + settled, after, done, link)
     }
   }
 }
@@ -189,9 +157,6 @@ proof fn skipping_misses_nothing(
 
   claim misses_nothing(road, gap, after, settled)
 
-  prove can_replace(road, gap, after + settled, before)
-  prove can_replace(road, gap, after + settled, settled)
-
   replacing_misses_nothing(road, gap, before, settled, after + settled)
 }
 
@@ -209,20 +174,7 @@ proof fn settling_misses_nothing(
   claim misses_nothing(road, gap, after, settled + [partial])
 
   spec all = after + (settled + [partial])
-  prove has_all(all, before)
-  prove has_all(all, settled)
-  prove has_all(all, after)
-  prove can_replace(road, gap, all, before + settled)
   replacing_misses_nothing(road, gap, before, settled, all)
-  prove every link in 0..road.links.size {
-    if road.links[link].from == end_of(road, partial.leg) {
-      is_followed(road, gap, all, partial, link)
-    }
-  } by {
-    stays_followed(road, gap, after, all, partial, link)
-  }
-
-  prove has_every_way_on(road, gap, all, partial)
 }
 
 proof fn no_leg_is_before_the_gap(road: Network, gap: Gap, legs: [Leg], at: Int) {
@@ -245,10 +197,13 @@ proof fn every_leg_is_worth_trying(road: Network, gap: Gap, legs: [Leg], at: Int
   no_leg_is_before_the_gap(road, gap, legs, at)
   spec spare = gap.arrived.micros() - soonest_exit(road, legs[at])
   if at + 1 == legs.size {
+    // The last leg ends at the goal.
     road.goal_is_in_reach(gap.to, spare)
   } else {
     every_leg_is_worth_trying(road, gap, legs, at + 1)
     spec after = gap.arrived.micros() - soonest_exit(road, legs[at + 1])
+
+    // Any other is one link before a gantry that's in reach.
     road.link_stays_in_reach(legs[at + 1].link, gap.to, after, spare)
   }
 }
@@ -277,30 +232,18 @@ proof fn leg_has_match(
   claim has_bound(road, queued, legs) or has_match(road, settled, spent, legs[at])
 
   every_leg_is_worth_trying(road, gap, legs, at)
-  prove spent + price_of(road, legs[at]) <= cost_of(road, legs) by {
-    prove cost_of(road, legs[..at + 1]) == spent + price_of(road, legs[at])
-    prove cost_of(road, legs) == cost_of(road, legs[..at + 1]) + cost_of(road, legs[at + 1..])
-    prove cost_of(road, legs[at + 1..]) >= 0
-  }
 
   if at == 0 {
     prove is_offered(road, gap, queued + settled, 0, Leg { link: legs[0].link, entered: gap.left })
-    prove has_match(road, queued + settled, spent, legs[at])
   } else {
     leg_has_match(road, gap, queued, settled, legs, at - 1)
     spec earlier = cost_of(road, legs[..at - 1])
-    prove spent == earlier + price_of(road, legs[at - 1])
     prove every done in settled {
       if matches(road, done, earlier, legs[at - 1]) {
         has_match(road, queued + settled, spent, legs[at])
       }
     } by {
       prove has_every_way_on(road, gap, queued + settled, done)
-      prove is_followed(road, gap, queued + settled, done, legs[at].link)
-      prove is_offered(road, gap, queued + settled, done.cost.units, Leg {
-        link: legs[at].link,
-        entered: legs[at].entered,
-      })
     }
   }
 }
@@ -345,18 +288,8 @@ proof fn coming_back_gains_no_time(road: Network, gap: Gap, legs: [Leg]) {
 
   if is_drivable(road, gap, legs)
       and legs.find_where(leg => end_of(road, leg) == gap.from) is some(back) {
-    prove back + 1 < legs.size
     spec shorter = [Leg { link: legs[back + 1].link, entered: gap.left }] + legs[back + 2..]
     no_leg_is_before_the_gap(road, gap, legs, back + 1)
-    prove sets_out(road, gap, shorter)
-    prove is_drivable(road, gap, shorter)
     coming_back_gains_no_time(road, gap, shorter)
   }
-}
-
-proof fn first_to_arrive_is_cheapest(road: Network, gap: Gap, queued: [Partial], first: Partial) {
-  require bounds_every_route(road, gap, queued) and is_minimum(first, queued, goes_first)
-  require is_possible(road, gap, first)
-
-  claim is_cheapest(road, gap, first.route)
 }

@@ -61,10 +61,6 @@ proof fn next_leg_is_sound(road: Network, gap: Gap, settled: [Partial], next: Pa
   require next.earliest_arrival.micros() == soonest_exit(road, next.leg) <= gap.arrived.micros()
 
   claim is_sound(road, gap, next, settled)
-
-  prove sets_out(road, gap, next.route)
-  prove is_timed_early(road, next.route)
-  prove next.cost.units == cost_of(road, next.route)
 }
 
 // A route that came back to a gantry would get there later than it did the first time.
@@ -84,12 +80,6 @@ proof fn new_gantry_is_no_repeat(
   }
 
   claim passes_no_gantry_twice(road, gap, partial.route)
-
-  if partial.previous is some(at) {
-    prove is_noted(road, settled[at], soonest)
-    prove passes_no_gantry_twice(road, gap, settled[at].route)
-    prove every leg in settled[at].route { end_of(road, leg) != end_of(road, partial.leg) }
-  }
 }
 
 proof fn settling_stays_sound(
@@ -122,6 +112,4 @@ proof fn settling_stays_noted(
   claim every done in settled + [partial] { is_noted(road, done, after) }
 
   prove every done in settled { is_noted(road, done, after) }
-  prove if partial.previous is some(at) { is_noted(road, settled[at], after) }
-  prove is_noted(road, partial, after)
 }

@@ -12,9 +12,6 @@ proof fn accounts_for_one_more(
   require accounts_for_sighting(road, sightings, pause, at, added)
 
   claim accounts_for(road, sightings, pause, at + 1, so_far + added)
-
-  prove identical((so_far + added)[..so_far.size], so_far)
-  prove identical((so_far + added)[so_far.size..], added)
 }
 
 proof fn joining_leaves_no_hole(so_far: [Stretch], added: [Stretch], trip: Int) {
