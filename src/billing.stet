@@ -39,6 +39,7 @@ pub fn rate(take arrived: List<Passage>, tariff: Tariff) -> Bill {
 
   claim every vehicle, items in result {
     caps.is_capped(items, tariff.road.zone, tariff.caps.of(vehicle))
+      and caps.is_charged_in_turn(items, tariff.caps.of(vehicle))
   }
 
   claim every vehicle, items in result {
@@ -75,6 +76,7 @@ fn rate_in_order(ordered: [Passage], tariff: Tariff) -> Bill {
 
   claim every vehicle, items in result {
     caps.is_capped(items, tariff.road.zone, tariff.caps.of(vehicle))
+      and caps.is_charged_in_turn(items, tariff.caps.of(vehicle))
   }
 
   claim every vehicle, items in result { is_itemized(items, vehicle, ordered, tariff) }

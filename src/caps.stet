@@ -38,10 +38,19 @@ pub spec fn is_capped(items: [Item], local: Zone, cap: Cap) -> Bool {
     }
 }
 
+// The items are charged in turn, so none gets a discount while its day is still under the cap.
+pub spec fn is_charged_in_turn(items: [Item], cap: Cap) -> Bool {
+  every at, item in items {
+    item.charged.units
+      == min(item.stretch.price().units, cap.units - charged_on(items[..at], item.day))
+  }
+}
+
 // Charges one vehicle's stretches in turn. The one that reaches the cap is charged what's left of
 // it, and the rest of that day's are free.
 pub fn charge(stretches: [Stretch], local: Zone, cap: Cap) -> List<Item> {
   claim is_capped(result, local, cap)
+  claim is_charged_in_turn(result, cap)
   claim result.size == stretches.size
   claim every at, item in result { item.stretch == stretches[at] }
 
