@@ -79,7 +79,10 @@ pub fn read_caps(text: Str) -> Caps {
 
 // Cameras and staff differ in how they capitalize a plate and encode its accents, which mustn't
 // give it a second cap.
-fn vehicle_id(cell: Str) -> Text { unicode.nfc(unicode.upper(unicode.nfd(cell))) }
+fn vehicle_id(cell: Str) -> Text {
+  if cell.is_ascii() { return cell.upper_ascii() }  // This is the same, and quicker.
+  unicode.nfc(unicode.upper(unicode.nfd(cell)))
+}
 
 // Calls `handle` with each row's cells for these columns, in that order, trimmed and not empty.
 fn for_each_row(text: Str, columns: [Str], handle: fn([Str]) fails BadRow) {
