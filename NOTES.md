@@ -15,6 +15,12 @@
   so it goes to review unbilled.
 - **A vehicle that leaves the toll road and joins it again within the pause** looks the same as one
   that gantries missed, so it pays for an inferred route. A shorter `--pause` makes that rarer.
+- **A loop back to the gantry where a gap began** could wait out a high price on the first link. It
+  isn't inferred, since that gantry saw the vehicle leave and didn't see it again, so the vehicle
+  pays the higher price.
+- **A vehicle that a gantry keeps rereading for longer than the pause,** as in a jam. The pause
+  counts from the first reading, so the trip ends there and the next link goes unbilled, with
+  nothing for review. Counting from the last reading would bill it.
 
 ## Rules that must always hold
 1. Nobody pays more than their cap for a day.

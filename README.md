@@ -60,18 +60,43 @@ Everything is held in memory. 2.6 million passages on 3,600 gantries took 8 seco
 
 ## How sure it is
 
-**Proved,** for every run that finishes:
-- A vehicle's items for a day never add up to more than its cap. Capping charges exactly the lesser
-  of the cap and that day's prices, and no item is negative or above its price. Which day an item
-  belongs to is only tested.
-- The same passages give the same bill, in any order and with any number of exact copies. Dropping
-  rereads that differ in time is only tested.
-- Each trip's and each day's total is the sum of its items, to the cent.
+**Proved,** for every run that finishes, from the passages, links and caps that were read to the
+bill that's about to be printed. `stet prove --list-claims` has the exact words.
+- **Everyone is billed, once.** Every vehicle that was seen has a bill, and no other does. Its items
+  are just what its own passages call for, by the rules below. Within a trip, each item starts where
+  and when the last one ended, and no two items overlap in time.
+- **Repeats.** The same passages give the same bill, in any order and with any number of exact
+  copies. A reading is dropped just when the same gantry read that vehicle within the window before.
+- **Prices.** Every item with a price is a link of the network, had at least that link's minimum
+  time, and costs what the link did by the local clock when it was entered. Other items cost nothing.
+- **Gaps.** Two sightings in a trip are billed as the link that joins them if it fits. Otherwise
+  they get an inferred route, which passes no gantry twice. No other route or timing that fits is
+  cheaper, or as cheap and able to arrive sooner, leaving out routes that loop back to the first
+  gantry. A missed gantry is only timed later than the vehicle could have got there if the next link
+  cost more until then.
+- **Review.** A gap goes to review just when a gantry is unknown, both sightings are at one gantry,
+  or no route at all fits.
+- **Trips** end just where the time unseen is more than the pause on top of the driving time. Where
+  no link joins the two gantries, that time comes from a table, and that the table has exactly the
+  fastest route's time is only tested.
+- **Caps.** Each item belongs to the local day when it was entered. A vehicle's items for a day add
+  up to exactly the lesser of its cap and their prices. They're charged in turn until the cap is
+  reached, and none is negative or above its price.
+- **Totals.** Each trip's and each day's total is the sum of its items, to the cent, with the right
+  counts of inferred links and gaps for review.
 
-**Checked on every call:** an inferred route joins its two sightings, and gives each link at least
-its minimum time.
+The proofs take Stet's own libraries at their word, including each zone's offsets and dates. They
+don't say that a run finishes, or how soon.
 
-**Only tested:** that an inferred route is the cheapest, and that a gap only goes to review if no
-route fits (against trying every route and timing on small random roads); prices by local time,
-including clock changes; where trips end; reading the files; and writing the reports and the
-summary. A script also audits the built program's reports against simulated drivers.
+**Only tested:**
+- reading the files and the options, including which spellings are one plate
+- writing the reports and the summary from the bill and its totals
+- whether a gap's reason is `too_fast` or `no_route`
+- which route is chosen when several tie on both cost and arrival
+
+The tests compare all four reports with a slow model of the whole command, on small random roads,
+across midnight and clock changes. A script also audits the built program's reports against
+simulated drivers.
+
+**Checked at run time:** that a network has no link twice, and that no fastest time is negative.
+Each inferred route is also checked to fit, though that's proved.
