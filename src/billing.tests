@@ -14,14 +14,21 @@ test "each vehicle has its own trips and its own cap" {
   expect bill["VAN"].map(item => "{item.charged}") == ["4.00", "3.00"]
 }
 
-test "a pause counts from the first of a gantry's rereads, so a long jam under it ends the trip" {
-  var arrived = sightings("B 08:37:00")
+// Gantry A reads a vehicle each minute from 08:00 to 08:35, and then there are these sightings.
+fn items_after_a_jam(later: Str) -> List<Text> {
+  var arrived = sightings(later)
   for minute in 0..=35 { arrived += sightings("A 08:{minute.zero_pad(2)}:00") }
 
   limits = Caps { standard: 5, by_vehicle: Map() }
   road = in_utc([link("A", "B", 60, "4")])
   bill = rate(arrived, Tariff { road, caps: limits, pause: 30m, reread_window: 1m })
-  expect bill["CAR"].map(item => "{item.stretch.trip} {item.stretch.kind}") == ["1 lone", "2 lone"]
+  bill["CAR"].map(item => "{item.stretch.trip} {item.stretch.kind}")
+}
+
+test "a pause counts from a gantry's last reread, so a long jam under it doesn't end the trip" {
+  expect items_after_a_jam("B 08:37:00") == ["1 observed(4.00)"]
+  expect items_after_a_jam("B 09:06:00") == ["1 observed(4.00)"]
+  expect items_after_a_jam("B 09:06:01") == ["1 lone", "2 lone"]
 }
 
 // What the spec asks for two sightings in one trip, before the cap.
