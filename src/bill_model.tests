@@ -117,14 +117,16 @@ fn Traffic.trips_of(self, vehicle: Str) -> List<List<Sighting>> {
     if sighting.vehicle == vehicle { own.push_unique(sighting) }
   }
 
+  own.sort_by(sighting => (sighting.tick, sighting.gantry[..]))
   var trips = List<List<Sighting>>()
-  for next in own.sorted_by(sighting => (sighting.tick, sighting.gantry[..])) {
+  for at, next in own {
     if own.any(other => other.gantry == next.gantry and 0 < next.tick - other.tick <= @window) {
       continue
     }
 
+    // A reread isn't billed, but the vehicle was seen then.
     if trips.last()?.last() is some(last)
-        and next.tick - last.tick <= @driving(last.gantry, next.gantry) + @pause {
+        and next.tick - own[at - 1].tick <= @driving(last.gantry, next.gantry) + @pause {
       trips[trips.size - 1].push(next)
     } else {
       trips.push([next])

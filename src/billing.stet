@@ -24,6 +24,25 @@ pub spec fn is_fair(items: [Item], road: Network) -> Bool {
     and trips.have_no_hole_or_overlap(stretches_of(items))
 }
 
+// A trip is never cut short while the vehicle is still being read, even if only by rereads. When
+// the next trip begins, no gantry has read the vehicle within the pause.
+pub spec fn keeps_trips_whole(
+  items: [Item],
+  vehicle: Str,
+  read: [Passage],
+  pause: Duration,
+) -> Bool {
+  every at in 1..items.size {
+    if items[at].stretch.trip != items[at - 1].stretch.trip {
+      every passage in read {
+        if passage.vehicle == vehicle and passage.time < items[at].stretch.entered {
+          items[at].stretch.entered - passage.time > pause
+        }
+      }
+    }
+  }
+}
+
 pub spec fn stretches_of(items: [Item]) -> [Stretch] { items.map(item => item.stretch) }
 
 pub fn rate(take arrived: List<Passage>, tariff: Tariff) -> Bill {
@@ -47,6 +66,9 @@ pub fn rate(take arrived: List<Passage>, tariff: Tariff) -> Bill {
   }
 
   claim every _, items in result { is_fair(items, tariff.road) }
+  claim every vehicle, items in result {
+    keeps_trips_whole(items, vehicle, old arrived, tariff.pause)
+  }
 
   rate_in_order(passages.in_order(arrived), tariff)
 }
@@ -81,6 +103,7 @@ fn rate_in_order(ordered: [Passage], tariff: Tariff) -> Bill {
 
   claim every vehicle, items in result { is_itemized(items, vehicle, ordered, tariff) }
   claim every _, items in result { is_fair(items, tariff.road) }
+  claim every vehicle, items in result { keeps_trips_whole(items, vehicle, ordered, tariff.pause) }
 
   var bill = Bill()
   for own in passages.by_vehicle(ordered) {
