@@ -18,9 +18,6 @@
 - **A loop back to the gantry where a gap began** could wait out a high price on the first link. It
   isn't inferred, since that gantry saw the vehicle leave and didn't see it again, so the vehicle
   pays the higher price.
-- **A vehicle that a gantry keeps rereading for longer than the pause,** as in a jam. The pause
-  counts from the first reading, so the trip ends there and the next link goes unbilled, with
-  nothing for review. Counting from the last reading would bill it.
 
 ## Rules that must always hold
 1. Nobody pays more than their cap for a day.
@@ -40,7 +37,7 @@
 - Where there's no route between two sightings, the driving time counts as zero toward the pause.
 - Sightings at the same instant are taken in order of their gantries' names, and the gap between
   them goes to review.
-- Of several rereads, the first gives the time.
+- Of several rereads, the first gives the time on the bill, and a pause counts from the last.
 - An inferred route never passes a gantry twice. Of equally cheap routes, the one that could arrive
   first is chosen. If they still tie, it's the one whose last link starts at the first gantry by
   name, and so on backward. The order of the network's rows makes no difference.

@@ -78,7 +78,7 @@ bill that's about to be printed. `stet prove --list-claims` has the exact words.
   or no route at all fits.
 - **Trips** end just where the time unseen is more than the pause on top of the driving time. Where
   no link joins the two gantries, that time comes from a table, and that the table has exactly the
-  fastest route's time is only tested.
+  fastest route's time is only tested. A reread counts as being seen.
 - **Caps.** Each item belongs to the local day when it was entered. A vehicle's items for a day add
   up to exactly the lesser of its cap and their prices. They're charged in turn until the cap is
   reached, and none is negative or above its price.

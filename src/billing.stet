@@ -13,7 +13,7 @@ pub type Bill = Map<Text, List<Item>>
 // The items are just what the vehicle's own passages call for, once its rereads are dropped.
 pub spec fn is_itemized(items: [Item], vehicle: Str, ordered: [Passage], tariff: Tariff) -> Bool {
   own = passages.of_vehicle(ordered, vehicle)
-  sightings = own.filter(passage => not passages.is_reread(passage, own, tariff.reread_window))
+  sightings = passages.sightings_among(own, own.size, tariff.reread_window)
   trips.accounts_for(tariff.road, sightings, tariff.pause, sightings.size, stretches_of(items))
 }
 
@@ -114,6 +114,7 @@ fn rate_in_order(ordered: [Passage], tariff: Tariff) -> Bill {
     prove identical(stretches_of(items), stretches)
     prove is_itemized(items, vehicle, ordered, tariff)
     prove is_fair(items, tariff.road)
+    prove keeps_trips_whole(items, vehicle, ordered, tariff.pause)
     bill[vehicle] = items
   }
 

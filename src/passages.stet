@@ -52,13 +52,28 @@ pub spec fn is_reread(passage: Passage, among: [Passage], window: Duration) -> B
   }
 }
 
+// A passage that isn't a reread. The vehicle had gone unseen since its previous reading, which may
+// have been a reread.
+pub data Sighting { time: Moment, gantry: Text, unseen_since: Moment }
+
+// The sightings among the first `count` of a vehicle's passages.
+pub spec fn sightings_among(passages: [Passage], count: Int, window: Duration) -> [Sighting] {
+  decreases count
+
+  passage = passages.get(count - 1) else return []
+  earlier = sightings_among(passages, count - 1, window)
+  if is_reread(passage, passages, window) { return earlier }
+  unseen_since = passages.get(count - 2)?.time else passage.time
+  earlier + [Sighting { time: passage.time, gantry: passage.gantry, unseen_since }]
+}
+
 // A gantry may read a vehicle several times as it passes. Given one vehicle's passages in order,
 // this drops each that comes within `window` of the same gantry's previous reading.
-pub fn without_rereads(passages: [Passage], window: Duration) -> List<Passage> {
+pub fn without_rereads(passages: [Passage], window: Duration) -> List<Sighting> {
   proved require passages.strictly_sorted((a, b) => a < b)
   proved require every passage in passages { passage.vehicle == passages[0].vehicle }
 
-  claim result == passages.filter(passage => not is_reread(passage, passages, window))
+  claim result == sightings_among(passages, passages.size, window)
   claim every at in 1..result.size { result[at - 1].time <= result[at].time }
 
   // Nobody is counted twice for passing a gantry once.
@@ -70,9 +85,14 @@ pub fn without_rereads(passages: [Passage], window: Duration) -> List<Passage> {
     }
   }
 
-  var kept = List<Passage>(), last_read = Map<Text, Moment>()
+  // Nothing read the vehicle while it's said to have been unseen.
+  claim every sighting in result {
+    every passage in passages { not sighting.unseen_since < passage.time < sighting.time }
+  }
+
+  var kept = List<Sighting>(), last_read = Map<Text, Moment>()
   for at, passage in passages {
-    invariant kept == passages[..at].filter(done => not is_reread(done, passages, window))
+    invariant kept == sightings_among(passages, at, window)
     invariant every next in 1..kept.size { kept[next - 1].time <= kept[next].time }
     invariant if kept.last() is some(last) { at > 0 and last.time <= passages[at - 1].time }
     invariant every done in 0..at {
@@ -87,7 +107,11 @@ pub fn without_rereads(passages: [Passage], window: Duration) -> List<Passage> {
 
     is_repeat = last_read.get(passage.gantry) is some(last) and passage.time - last <= window
     prove is_repeat == is_reread(passage, passages, window)
-    if not is_repeat { kept.push(passage) }
+    if not is_repeat {
+      unseen_since = passages.get(at - 1)?.time else passage.time
+      kept.push(Sighting { time: passage.time, gantry: passage.gantry, unseen_since })
+    }
+
     last_read[passage.gantry] = passage.time
   }
 

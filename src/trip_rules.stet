@@ -22,7 +22,7 @@ pub spec fn leads_into(stretch: Stretch, next: Stretch) -> Bool {
 }
 
 // The stretches go from one sighting to the other, with no hole and no overlap.
-pub spec fn runs_between(first: Passage, second: Passage, stretches: [Stretch]) -> Bool {
+pub spec fn runs_between(first: Sighting, second: Sighting, stretches: [Stretch]) -> Bool {
   stretches.size > 0
     and stretches[0].from == first.gantry
     and stretches[0].entered == first.time
@@ -56,8 +56,8 @@ pub spec fn is_cheapest_route(road: Network, gap: Gap, stretches: [Stretch]) -> 
 // does, or else a gap for review. It doesn't say whether the reason is `too_fast` or `no_route`.
 pub spec fn accounts_for_gap(
   road: Network,
-  first: Passage,
-  second: Passage,
+  first: Sighting,
+  second: Sighting,
   stretches: [Stretch],
 ) -> Bool {
   if not runs_between(first, second, stretches) { return false }
@@ -84,16 +84,16 @@ pub spec fn allowed_for_driving(road: Network, from_name: Str, to_name: Str) -> 
   direct?.min_time else road.time_in_table(from, to) else 0s
 }
 
-pub spec fn is_long_pause(road: Network, last: Passage, next: Passage, pause: Duration) -> Bool {
-  next.time - last.time - allowed_for_driving(road, last.gantry, next.gantry) > pause
+pub spec fn is_long_pause(road: Network, last: Sighting, next: Sighting, pause: Duration) -> Bool {
+  next.time - next.unseen_since - allowed_for_driving(road, last.gantry, next.gantry) > pause
 }
 
 // This is also true just past the last sighting, since no trip carries on there.
-pub spec fn starts_trip(road: Network, sightings: [Passage], pause: Duration, at: Int) -> Bool {
+pub spec fn starts_trip(road: Network, sightings: [Sighting], pause: Duration, at: Int) -> Bool {
   not 0 < at < sightings.size or is_long_pause(road, sightings[at - 1], sightings[at], pause)
 }
 
-pub spec fn trips_begun(road: Network, sightings: [Passage], pause: Duration, count: Int) -> Int {
+pub spec fn trips_begun(road: Network, sightings: [Sighting], pause: Duration, count: Int) -> Int {
   range_list(0, count).count(at => starts_trip(road, sightings, pause, at))
 }
 
@@ -101,7 +101,7 @@ pub spec fn trips_begun(road: Network, sightings: [Passage], pause: Duration, co
 // own if it's the whole trip, or nothing if it's the start of a longer one.
 pub spec fn accounts_for_sighting(
   road: Network,
-  sightings: [Passage],
+  sightings: [Sighting],
   pause: Duration,
   at: Int,
   added: [Stretch],
@@ -126,7 +126,7 @@ pub spec fn accounts_for_sighting(
 // The stretches are what each of the first `count` sightings adds, in turn, and nothing else.
 pub spec fn accounts_for(
   road: Network,
-  sightings: [Passage],
+  sightings: [Sighting],
   pause: Duration,
   count: Int,
   stretches: [Stretch],
@@ -151,5 +151,21 @@ pub spec fn may_follow(stretch: Stretch, next: Stretch) -> Bool {
     leads_into(stretch, next)
   } else {
     next.trip == stretch.trip + 1 and stretch.exited <= next.entered
+  }
+}
+
+// Each trip but the first begins at a sighting of a vehicle that was unseen for more than the
+// pause.
+pub spec fn begin_after_pauses(
+  stretches: [Stretch],
+  sightings: [Sighting],
+  pause: Duration,
+) -> Bool {
+  every at in 1..stretches.size {
+    if stretches[at].trip != stretches[at - 1].trip {
+      any first in sightings {
+        first.time == stretches[at].entered and first.time - first.unseen_since > pause
+      }
+    }
   }
 }

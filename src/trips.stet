@@ -1,9 +1,9 @@
-// Splits one vehicle's passages into trips, and each trip into priced stretches.
+// Splits one vehicle's sightings into trips, and each trip into priced stretches.
 part trip_rules, proofs/trips
 
 import ./money { Price }
 import ./network { Gantry, Link, Network }
-import ./passages { Passage }
+import ./passages { Sighting }
 import ./routes { Gap, Leg }
 
 // Why a gap needs a person to look at it.
@@ -28,55 +28,58 @@ pub fn Stretch.price(self) -> Price {
   }
 }
 
-// `passages` are one vehicle's, in order and without repeats.
-pub fn stretches(road: Network, passages: [Passage], pause: Duration) -> List<Stretch> {
-  proved require every at in 1..passages.size { passages[at - 1].time <= passages[at].time }
+// `sightings` are one vehicle's, in order.
+pub fn stretches(road: Network, sightings: [Sighting], pause: Duration) -> List<Stretch> {
+  proved require every at in 1..sightings.size { sightings[at - 1].time <= sightings[at].time }
 
-  claim accounts_for(road, passages, pause, passages.size, result)
+  claim accounts_for(road, sightings, pause, sightings.size, result)
   claim every stretch in result { is_fairly_priced(road, stretch) }
   claim have_no_hole_or_overlap(result)
+  claim begin_after_pauses(result, sightings, pause)
 
   var all = List<Stretch>(), trip = 0
-  for at, passage in passages {
-    invariant trip == trips_begun(road, passages, pause, at)
-    invariant accounts_for(road, passages, pause, at, all)
+  for at, sighting in sightings {
+    invariant trip == trips_begun(road, sightings, pause, at)
+    invariant accounts_for(road, sightings, pause, at, all)
     invariant every stretch in all { is_fairly_priced(road, stretch) }
     invariant have_no_hole_or_overlap(all)
+    invariant begin_after_pauses(all, sightings, pause)
     invariant if all.last() is some(last) {
       at > 0
-        and last.exited <= passages[at - 1].time
+        and last.exited <= sightings[at - 1].time
         and if last.trip == trip {
-          last.to == passages[at - 1].gantry and last.exited == passages[at - 1].time
+          last.to == sightings[at - 1].gantry and last.exited == sightings[at - 1].time
         } else {
           last.trip == trip - 1
-            and not starts_trip(road, passages, pause, at)
-            and at < passages.size
+            and sightings[at - 1].time - sightings[at - 1].unseen_since > pause
+            and not starts_trip(road, sightings, pause, at)
+            and at < sightings.size
         }
     }
 
-    if at > 0 and not ends_trip(road, passages[at - 1], passage, pause) {
-      added = between(road, trip, passages[at - 1], passage)
-      proof accounts_for_one_more(road, passages, pause, at, all, added)
+    if at > 0 and not ends_trip(road, sightings[at - 1], sighting, pause) {
+      added = between(road, trip, sightings[at - 1], sighting)
+      proof accounts_for_one_more(road, sightings, pause, at, all, added)
       proof joining_leaves_no_hole(all, added, trip)
       all.append(added)
       continue
     }
 
     trip += 1
-    is_alone = at + 1 == passages.size or ends_trip(road, passage, passages[at + 1], pause)
+    is_alone = at + 1 == sightings.size or ends_trip(road, sighting, sightings[at + 1], pause)
     if is_alone {
-      kind: Kind = if road.gantry(passage.gantry) is none {
+      kind: Kind = if road.gantry(sighting.gantry) is none {
         :review(:unknown_gantry)
       } else {
         :lone
       }
 
-      lone = spanning(trip, passage, passage, kind)
-      proof accounts_for_one_more(road, passages, pause, at, all, [lone])
+      lone = spanning(trip, sighting, sighting, kind)
+      proof accounts_for_one_more(road, sightings, pause, at, all, [lone])
       proof joining_leaves_no_hole(all, [lone], trip)
       all.push(lone)
     } else {
-      proof accounts_for_one_more(road, passages, pause, at, all, [])
+      proof accounts_for_one_more(road, sightings, pause, at, all, [])
     }
   }
 
@@ -84,13 +87,13 @@ pub fn stretches(road: Network, passages: [Passage], pause: Duration) -> List<St
 }
 
 // The pause is counted on top of the driving, so that a long link doesn't end a trip by itself.
-fn ends_trip(road: Network, last: Passage, next: Passage, pause: Duration) -> Bool {
+fn ends_trip(road: Network, last: Sighting, next: Sighting, pause: Duration) -> Bool {
   claim result == is_long_pause(road, last, next, pause)
 
   // A vehicle that's seen again within the pause is always on the same trip.
-  claim if result { next.time - last.time > pause }
+  claim if result { next.time - next.unseen_since > pause }
 
-  next.time - last.time - (driving_time(road, last.gantry, next.gantry) else 0s) > pause
+  next.time - next.unseen_since - (driving_time(road, last.gantry, next.gantry) else 0s) > pause
 }
 
 // The minimum time of the link between two gantries, or else of the fastest route.
@@ -103,7 +106,7 @@ fn driving_time(road: Network, from_name: Str, to_name: Str) -> Duration? {
 }
 
 // The stretches between two sightings that follow each other in a trip.
-fn between(road: Network, trip: Int, first: Passage, second: Passage) -> List<Stretch> {
+fn between(road: Network, trip: Int, first: Sighting, second: Sighting) -> List<Stretch> {
   claim accounts_for_gap(road, first, second, result)
   claim every stretch in result { stretch.trip == trip and is_fairly_priced(road, stretch) }
   claim if first.time <= second.time {
@@ -145,7 +148,7 @@ fn why_no_route_fits(road: Network, from: Gantry, to: Gantry) -> Reason {
   if road.fastest_time(from, to) is none { :no_route } else { :too_fast }
 }
 
-fn spanning(trip: Int, first: Passage, second: Passage, kind: Kind) -> Stretch {
+fn spanning(trip: Int, first: Sighting, second: Sighting, kind: Kind) -> Stretch {
   Stretch {
     trip,
     from: first.gantry,

@@ -11,7 +11,7 @@ fn rated(text: Str) -> List<Text> {
     link("D", "E", 3600, "5"),
   ])
 
-  stretches(road, sightings(text), 30m).map(stretch => {
+  stretches(road, passages.without_rereads(sightings(text), 0s), 30m).map(stretch => {
     (entered, exited) = (zone.format("%R", stretch.entered), zone.format("%R", stretch.exited))
     "{stretch.trip} {stretch.from}{stretch.to} {entered}-{exited} {stretch.kind}"
   })

@@ -2,7 +2,7 @@ part of trips
 
 proof fn accounts_for_one_more(
   road: Network,
-  sightings: [Passage],
+  sightings: [Sighting],
   pause: Duration,
   at: Int,
   so_far: [Stretch],
