@@ -165,6 +165,21 @@ test "a plate has one bill and one cap, whether its accent is one character or t
   })
 }
 
+test "a plate keeps its cap if it's pasted with a no-break space or an invisible mark"
+    with scenarios {
+  with_tool(() => {
+    pasted = each("AB\u{a0}12", "AB 12\u{200b}", "\u{202a}AB 12\u{202c}")
+    write_file("caps.csv", "vehicle,cap\n*,8\n{pasted},1.50\n")
+    write_file(
+      "odd.csv",
+      "vehicle,gantry,time\nAB 12,SOUTH,2027-01-04T08:00:00Z\nAB 12,PORT,2027-01-04T08:04:00Z\n",
+    )
+
+    expect run_command("{tariff} odd.csv --report days").stdout.lines()[1..]
+      == ["AB 12,2027-01-04,1.50,0,0,2.00,0.50,1.50"]
+  })
+}
+
 test "a name can't run as a spreadsheet's formula" with scenarios {
   with_tool(() => {
     write_file("odd.csv", "vehicle,gantry,time\n=1+1,PORT,2027-01-04T08:00:00Z\n")
