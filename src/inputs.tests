@@ -1,3 +1,4 @@
+import random { Rng }
 import ./helpers { link, sightings }
 
 test "columns are found by name, and a passage is the same however it's spelled" {
@@ -53,6 +54,49 @@ test "caps need a standard one, and only one for each vehicle" {
   expect read_caps(
     "vehicle,cap\n*,1\nVAN,2\n{each("van,3", "*,3", "CAR,-1", "CAR,1.001")}\n"
   ) fails Invalid { line: 4, .. }
+}
+
+// A name of one to three words, as it should be printed.
+fn random_name(edit rng: Rng) -> Text {
+  words = ["A", "AB", "12", "B-1", "\u{d6}L", "\u{416}"]
+  List.filled_by(1 + rng.below(3), _ => words[rng.below(words.size)]).join(" ")
+}
+
+// The same name to a reader, with other spaces, its accent apart, and marks that don't print.
+fn respelled(name: Str, edit rng: Rng) -> Text {
+  spaces = [" ", "  ", "\t", "\u{a0}", "\u{202f}", "\u{3000}", " \u{200b} "]
+  marks = ["\u{ad}", "\u{200b}", "\u{200e}", "\u{202c}", "\u{2060}", "\u{fe0f}", "\u{feff}"]
+  var text = ""
+  for char in " {name} ".chars {
+    text.add(match char {
+      ' ' => "{spaces[rng.below(spaces.size)]}"
+      '\u{d6}' if rng.below(2) == 0 => "O\u{308}"
+      else => "{char}"
+    })
+
+    if rng.below(4) == 0 { text.add(marks[rng.below(marks.size)]) }
+  }
+
+  text
+}
+
+test "in every file, a name is what a reader sees, however it's encoded" (seed: u32) {
+  var rng = random.new(seed)
+  name = random_name(edit rng)
+  cell = respelled(name, edit rng)
+
+  expect read_passages("vehicle,gantry,time\n{cell},{cell},2027-01-05T08:00:00Z\n")
+    == [Passage { vehicle: name, gantry: name, time: helpers.at("08:00:00") }]
+  expect read_caps("vehicle,cap\n*,8\n{cell},1\n").by_vehicle.keys() == [name]
+  expect read_links("{links_header}{cell},X,60,1\nX,{cell},60,1\n")
+    == [link(name, "X", 60, "1"), link("X", name, 60, "1")]
+
+  expect read_caps("vehicle,cap\n*,8\n{name},2\n{cell},1\n") fails Invalid { line: 4, .. }
+  expect read_links("{links_header}{name},{cell},60,1\n") fails Invalid { line: 2, .. }
+  expect read_caps("vehicle,cap\n*,8\n{respelled("", edit rng)},1\n") fails Invalid {
+    line: 3,
+    message: "vehicle is empty",
+  }
 }
 
 test "an amount with a decimal comma, or a column that's there twice, isn't guessed at" {
