@@ -29,9 +29,11 @@
 6. Each link costs its price at the local time when the vehicle entered it.
 
 ## Other rules
-- Vehicles are compared in capitals, so `ab12` and `AB12` are one vehicle, and an accented letter
-  is the same whether it's written as one character or two. Gantries are compared exactly. Spaces
-  around any cell are dropped.
+- A cell is read as it looks. Spaces around it and marks that don't print are dropped, any run of
+  spaces inside it is one ordinary space, and an accented letter is the same whether it's written as
+  one character or two.
+- Vehicles are compared in capitals, so `ab12` and `AB12` are one vehicle. In a gantry's name,
+  capitals matter.
 - A trip with one sighting costs nothing. If its gantry is unknown, it goes to review.
 - No route is inferred past an unknown gantry: the gaps on both sides of it go to review.
 - Where there's no route between two sightings, the driving time counts as zero toward the pause.

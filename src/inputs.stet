@@ -77,23 +77,30 @@ pub fn read_caps(text: Str) -> Caps {
   Caps { standard, by_vehicle }
 }
 
-// Cameras and staff differ in how they capitalize a plate and encode its accents, which mustn't
-// give it a second cap.
+// Cameras and staff differ in how they capitalize a plate, which mustn't give it a second cap.
 fn vehicle_id(cell: Str) -> Text {
   if cell.is_ascii() { return cell.upper_ascii() }  // This is the same, and quicker.
   unicode.nfc(unicode.upper(unicode.nfd(cell)))
 }
 
-// Calls `handle` with each row's cells for these columns, in that order, trimmed and not empty.
-fn for_each_row(text: Str, columns: [Str], handle: fn([Str]) fails BadRow) {
+// A cell as it looks: its words with one space between them, each accent encoded one way, and no
+// marks that don't print. Otherwise a name that was pasted in could look right and match nothing.
+fn as_shown(cell: Str) -> Text {
+  if cell.bytes.all(byte => byte is '!'..='~') { return cell }  // This is the same, and quicker.
+  visible = unicode.split_where(cell, unicode.is_default_ignorable).join("")
+  unicode.nfc(unicode.words(visible).join(" "))
+}
+
+// Calls `handle` with each row's cells for these columns, in that order, as shown and not empty.
+fn for_each_row(text: Str, columns: [Str], handle: fn([Text]) fails BadRow) {
   read_rows(text, columns, handle) catch csv.ParseError(e) {
     fail Invalid { line: e.line, message: "{e.kind.message()}" }
   }
 }
 
-fn read_rows(text: Str, columns: [Str], handle: fn([Str]) fails BadRow) {
+fn read_rows(text: Str, columns: [Str], handle: fn([Text]) fails BadRow) {
   var reader = csv.named_reader(text, ',')
-  reader.rename_columns(name => name.trim().lower_ascii())
+  reader.rename_columns(name => as_shown(name).lower_ascii())
   positions = columns.map(column => {
     reader.names.find_where(name => name == column)
       else fail Invalid { line: none, message: "there's no column called {column}" }
@@ -103,7 +110,7 @@ fn read_rows(text: Str, columns: [Str], handle: fn([Str]) fails BadRow) {
     // A spreadsheet saves a blank row as a line of commas.
     if reader.row.all(cell => cell.is_blank()) { continue }
 
-    cells = positions.map(position => unicode.trim(reader.row[position]))
+    cells = positions.map(position => as_shown(reader.row[position]))
     if cells.find_where(cell => cell.is_empty()) is some(empty) {
       fail Invalid { line: reader.line, message: "{columns[empty]} is empty" }
     }
