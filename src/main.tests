@@ -210,6 +210,21 @@ test "bad input prints no bill, and says where it is" with scenarios {
   })
 }
 
+test "a row that isn't UTF-8 is invalid data, and the message gives its line" with scenarios {
+  with_tool(() => {
+    (name, good) = each(
+      ("late.csv", "vehicle,gantry,time\r\nÖL,PORT,2027-01-04T08:00:00Z\r\n"),
+      ("caps.csv", "vehicle,cap\n*,8\n"),
+      ("network.csv", "from,to,min_seconds,prices\n\n"),
+    )
+
+    latin_1: [u8; 2] = [0xd6, 'L']
+    write_file(name, concat([good, latin_1, each("", ",1\nCAR,2\n")]))
+    expect run_command("{tariff} late.csv")
+      == CommandResult { exit_code: 1, stderr: "gantry: {name}:3: this line isn't UTF-8 text\n" }
+  })
+}
+
 test "a wrong command line exits with 2" with scenarios {
   with_tool(() => {
     result = run_command(
