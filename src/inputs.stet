@@ -14,6 +14,13 @@ pub data Invalid { line: Int?, message: Text }
 // The fault in one row. `for_each_row` adds its line.
 data BadRow { message: Text }
 
+pub fn decode(contents: [u8]) -> Str {
+  if contents.utf8() is some(text) { return text }
+  at = contents.find_invalid_utf8() else panic("what isn't UTF-8 has an invalid byte")
+  line = 1 + contents[..at].count(byte => byte == '\n')
+  fail Invalid { line, message: "this line isn't UTF-8 text" }
+}
+
 pub fn read_passages(text: Str) -> List<Passage> {
   var read = List<Passage>()
   for_each_row(text, ["vehicle", "gantry", "time"], cells => {

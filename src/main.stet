@@ -33,8 +33,8 @@ type Span = Duration where it >= 0s, "can't be negative"
 type Failure = invalid_input(Text) | read_failed(Text) | write_failed(Text)
 
 fn load<T: Owned>(file: cli.File, parse: fn(Str) -> T fails inputs.Invalid) -> T {
-  text = io.read_text(file.path()) catch e { fail Failure.read_failed("{e.unquoted()}") }
-  parse(text) catch invalid {
+  contents = io.read(file.path()) catch e { fail Failure.read_failed("{e.unquoted()}") }
+  parse(inputs.decode(contents)) catch invalid {
     place = if invalid.line is some(line) { "{file.text()}:{line}" } else { "{file.text()}" }
     fail Failure.invalid_input("{place}: {invalid.message}")
   }
