@@ -8,6 +8,11 @@ test "columns are found by name, and a passage is the same however it's spelled"
   expect read_passages("vehicle,gantry,time\n").is_empty()
 }
 
+test "other columns are ignored, even if two of them have one name" {
+  text = "id,vehicle,{each("id", "ID")},gantry,time\n7,CAR,12,A,2027-01-05T08:00:00Z\n"
+  expect read_passages(text) == sightings("A 08:00:00")
+}
+
 test "a passage that can't be read is refused with its line" {
   header = "vehicle,gantry,time\n\n"
   expect read_passages("{header}CAR,A,2027-01-05T08:00:00") fails Invalid { line: 3, .. }
