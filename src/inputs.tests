@@ -13,6 +13,31 @@ test "other columns are ignored, even if two of them have one name" {
   expect read_passages(text) == sightings("A 08:00:00")
 }
 
+test "only the columns that are read, and a row's length, decide whether it's accepted" (
+  seed: u32,
+) {
+  var rng = random.new(seed)
+  var columns: List<(Str, Str)> = [
+    ("vehicle", "CAR"),
+    ("gantry", "A"),
+    ("time", "2027-01-05T08:00:00Z"),
+  ]
+  (names, cells) = (["", "id", "ID", "times", "cap"], ["", "B", "vehicle", `"1,2"`])
+  for _ in 0..rng.below(6) {
+    columns.push((names[rng.below(names.size)], cells[rng.below(cells.size)]))
+  }
+
+  rng.shuffle(edit columns)
+  header = columns.map(column => column.0).join(",")
+  row = columns.map(column => column.1).join(",")
+  expect read_passages("{header}\n{row}\n") == sightings("A 08:00:00")
+  expect read_passages("{header}\n{row},\n") fails Invalid { line: 2, .. }
+  expect read_passages("{header},id\n{row}\n") fails Invalid { line: 2, .. }
+
+  again = ["vehicle", " Gantry", "TIME"][rng.below(3)]
+  expect read_passages("\n{header},{again}\n{row},B\n") fails Invalid { line: 2, .. }
+}
+
 test "a passage that can't be read is refused with its line" {
   header = "vehicle,gantry,time\n\n"
   expect read_passages("{header}CAR,A,2027-01-05T08:00:00") fails Invalid { line: 3, .. }
