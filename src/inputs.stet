@@ -106,16 +106,28 @@ fn for_each_row(text: Str, columns: [Str], handle: fn([Text]) fails BadRow) {
 }
 
 fn read_rows(text: Str, columns: [Str], handle: fn([Text]) fails BadRow) {
-  var reader = csv.named_reader(text, ',')
-  reader.rename_columns(name => as_shown(name).lower_ascii())
+  // This isn't a `named_reader`, which would refuse a repeated name among the ignored columns.
+  var reader = csv.reader(text, ',')
+  header = if reader.next() { reader.row.map(name => as_shown(name).lower_ascii()) } else { [] }
   positions = columns.map(column => {
-    reader.names.find_where(name => name == column)
+    if header.count(name => name == column) > 1 {
+      fail Invalid { line: reader.line, message: "two columns are called {column}" }
+    }
+
+    header.find_where(name => name == column)
       else fail Invalid { line: none, message: "there's no column called {column}" }
   })
 
   while reader.next() {
     // A spreadsheet saves a blank row as a line of commas.
     if reader.row.all(cell => cell.is_blank()) { continue }
+
+    if reader.row.size != header.size {
+      fail Invalid {
+        line: reader.line,
+        message: "a row has a different number of cells than the header",
+      }
+    }
 
     cells = positions.map(position => as_shown(reader.row[position]))
     if cells.find_where(cell => cell.is_empty()) is some(empty) {

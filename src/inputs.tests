@@ -2,8 +2,9 @@ import random { Rng }
 import ./helpers { link, sightings }
 
 test "columns are found by name, and a passage is the same however it's spelled" {
-  text = "\u{feff}Time, lane, Gantry\u{a0}, Vehicle\r\n2027-01-05T08:00:00Z,1,A,ÖL 1\r\n,,,\r\n"
-    + "2027-01-05 09:00:00.000+01:00,2, A , öl 1\r\n"
+  text =
+    "\u{feff}Time, lane, Gantry\u{a0}, Vehicle\r\n2027-01-05T08:00:00Z,1,A,ÖL 1\r\n,,,\r\n \r\n"
+      + "2027-01-05 09:00:00.000+01:00,2, A , öl 1\r\n"
   expect read_passages(text) == sightings("A 08:00:00, A 08:00:00", "ÖL 1")
   expect read_passages("vehicle,gantry,time\n").is_empty()
 }
