@@ -1,11 +1,28 @@
 # Notes
 
 ## Open questions about the spec
+- **Two gantries whose times are the wrong way round,** from a wrong clock, or from equal times and
+  names that sort against the road. The gap between them goes to review, but the gaps on each side
+  are billed, and both can include the link between the two. So that link is charged twice. Sending
+  those gaps to review as well would stop it, and would leave more unbilled.
+- **Which reread says when a vehicle left a gantry.** The first does, so that a repeat can't change
+  a price or a route. But after a jam, the vehicle pays the price from when the jam began, and may
+  get a cheap route that wouldn't fit after its last reading. If rereads always mean that it was
+  still there, the last would be better.
+- **A route that's slower than the fastest by more than the pause.** If the gantries on it all miss
+  a vehicle, its trip is split, and that stretch goes unbilled with nothing for review. A longer
+  `--pause` bills it, and joins more trips that were really separate.
 - **Two sightings at the ends of one link, when a cheaper detour would also fit.** Nothing suggests
   that a gantry missed the vehicle, so it pays for that link, as observed.
 - **What "cheapest" means when prices change during a gap.** The vehicle gets the benefit of the
   doubt: it pays the least that any route, at any speed within the minimum times, would have cost.
-  Routes are compared before the cap.
+  Routes are compared before the cap. So a link may be timed for a lower price after midnight and
+  be charged, when the cap would have made it free before midnight.
+- **Plates that print differently,** such as `AB12`, `AB 12` and `AB-12`, are different vehicles,
+  each with its own cap, since in some countries they are. A cap that matches no vehicle gives no
+  warning.
+- **A file that was cut short** is billed as it is, if its last row still makes sense, as when a cap
+  of `20.00` became `2`. Requiring a final line break would catch most, and refuse some valid CSV.
 - **Whose caps they are.** A cap is per vehicle and local calendar day, since the input names no
   accounts.
 - **Passages that arrive after a bill was made.** Nothing is kept between runs. Staff run the

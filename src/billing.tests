@@ -2,6 +2,7 @@ import random
 import ./helpers { in_utc, link, sightings }
 import ./model { World }
 import ./money { Money }
+import ./network { NamedLink, Seconds }
 
 test "each vehicle has its own trips and its own cap" {
   road = in_utc([link("A", "B", 60, "4"), link("B", "C", 60, "4")])
@@ -29,6 +30,39 @@ test "a pause counts from a gantry's last reread, so a long jam under it doesn't
   expect items_after_a_jam("B 08:37:00") == ["1 observed(4.00)"]
   expect items_after_a_jam("B 09:06:00") == ["1 observed(4.00)"]
   expect items_after_a_jam("B 09:06:01") == ["1 lone", "2 lone"]
+}
+
+// Each item's link, and what it's charged under a cap of 5.
+fn charges(take links: List<NamedLink>, take arrived: List<Passage>) -> List<Text> {
+  limits = Caps { standard: 5, by_vehicle: Map() }
+  bill = rate(arrived, Tariff { road: in_utc(links), caps: limits, pause: 30m, reread_window: 1m })
+  bill["CAR"].map(item => "{item.stretch.from}{item.stretch.to} {item.charged}")
+}
+
+// A slow, cheap way from A to D, and a fast, dear one.
+fn slow_or_fast(slow_seconds: Seconds) -> List<NamedLink> {
+  [
+    link("A", "S", slow_seconds, "1"),
+    link("S", "D", slow_seconds, "1"),
+    link("A", "F", 30, "2"),
+    link("F", "D", 30, "2"),
+  ]
+}
+
+test "a route is timed from the first of a gantry's rereads, even if it wouldn't fit after the last" {
+  arrived = sightings("A 08:00:00, A 08:01:00, A 08:02:00, D 08:03:00")
+  expect charges(slow_or_fast(90), arrived) == ["AS 1.00", "SD 1.00"]
+}
+
+test "a route that's slower than the fastest by more than the pause is taken for two trips" {
+  expect charges(slow_or_fast(1200), sightings("A 08:00:00, D 08:40:00")) == ["AA 0.00", "DD 0.00"]
+}
+
+test "a link is timed for a lower price after midnight, even if the cap made it free before" {
+  arrived = sightings("A 23:50:00")
+    + [Passage { vehicle: "CAR", gantry: "C", time: helpers.at("23:50:00") + 15m }]
+  expect charges([link("A", "B", 60, "5"), link("B", "C", 60, "00:00=1 07:00=4")], arrived)
+    == ["AB 5.00", "BC 1.00"]
 }
 
 // What the spec asks for two sightings in one trip, before the cap.

@@ -43,6 +43,16 @@ test "a gap that no route fits goes to review, and the rest of its trip is bille
   expect rated("X 08:00:00") == ["1 XX 08:00-08:00 review(unknown_gantry)"]
 }
 
+test "if two gantries' times are the wrong way round, the link between them is inferred twice" {
+  expect rated("A 08:00:00, C 08:05:00, B 08:05:01, D 08:10:00") == [
+    "1 AB 08:00-08:02 inferred(1.00)",
+    "1 BC 08:02-08:05 inferred(1.00)",
+    "1 CB 08:05-08:05 review(no_route)",
+    "1 BC 08:05-08:07 inferred(1.00)",
+    "1 CD 08:07-08:10 inferred(3.00)",
+  ]
+}
+
 test "a trip ends after a pause on top of the driving time" {
   expect rated("D 08:00:00, E 09:30:00") == ["1 DE 08:00-09:30 observed(5.00)"]
   expect rated("D 08:00:00, E 09:30:01") == ["1 DD 08:00-08:00 lone", "2 EE 09:30-09:30 lone"]
