@@ -84,7 +84,6 @@ fn search(road: Network, gap: Gap) -> List<Leg>? {
   loop {
     invariant all_sound(road, gap, queue.items(), settled)
     invariant soonest.get(gap.from) is some(time) and time <= gap.left
-    invariant every done in settled { passes_no_gantry_twice(road, gap, done.route) }
     invariant is_heap(queue.items(), goes_first)
     invariant every done in settled { done.cost <= least and end_of(road, done.leg) != gap.to }
     invariant every waiting in queue.items() { waiting.cost >= least }

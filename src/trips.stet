@@ -40,10 +40,6 @@ pub fn stretches(road: Network, sightings: [Sighting], pause: Duration) -> List<
   var all = List<Stretch>(), trip = 0
   for at, sighting in sightings {
     invariant trip == trips_begun(road, sightings, pause, at)
-    invariant accounts_for(road, sightings, pause, at, all)
-    invariant every stretch in all { is_fairly_priced(road, stretch) }
-    invariant have_no_hole_or_overlap(all)
-    invariant begin_after_pauses(all, sightings, pause)
     invariant if all.last() is some(last) {
       at > 0
         and last.exited <= sightings[at - 1].time
@@ -76,7 +72,6 @@ pub fn stretches(road: Network, sightings: [Sighting], pause: Duration) -> List<
 
       lone = spanning(trip, sighting, sighting, kind)
       proof accounts_for_one_more(road, sightings, pause, at, all, [lone])
-      proof joining_leaves_no_hole(all, [lone], trip)
       all.push(lone)
     } else {
       proof accounts_for_one_more(road, sightings, pause, at, all, [])

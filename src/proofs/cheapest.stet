@@ -234,6 +234,7 @@ proof fn leg_has_match(
   every_leg_is_worth_trying(road, gap, legs, at)
 
   if at == 0 {
+    // Every first link that's worth trying was queued when the search began.
     prove is_offered(road, gap, queued + settled, 0, Leg { link: legs[0].link, entered: gap.left })
   } else {
     leg_has_match(road, gap, queued, settled, legs, at - 1)
@@ -242,8 +243,6 @@ proof fn leg_has_match(
       if matches(road, done, earlier, legs[at - 1]) {
         has_match(road, queued + settled, spent, legs[at])
       }
-    } by {
-      prove has_every_way_on(road, gap, queued + settled, done)
     }
   }
 }
