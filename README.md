@@ -57,12 +57,15 @@ Each is CSV in UTF-8, with a header. Columns may be in any order, and others are
   rest of the day is free. `cap_discount` shows the difference.
 
 Everything is held in memory. 2.6 million passages on 3,600 gantries took 8 seconds and 1.2 GB.
+The cost of the network grows with the square of its gantries, so 19,600 took 35 seconds and 9 GB
+for just one trip. A `--pause` of many hours is slow too: on those 3,600 gantries, a gap of that
+length took about 50 ms.
 
 ## How sure it is
 
 **Proved,** for every run that finishes, from the passages, links and caps that were read to the
 bill that's about to be printed. `stet prove --list-claims` has the exact words.
-- **Everyone is billed, once.** Every vehicle that was seen has a bill, and no other does. Its items
+- **Everyone is billed.** Every vehicle that was seen has a bill, and no other does. Its items
   are just what its own passages call for, by the rules below. Within a trip, each item starts where
   and when the last one ended, and no two items overlap in time.
 - **Repeats.** The same passages give the same bill, in any order and with any number of exact
@@ -78,18 +81,23 @@ bill that's about to be printed. `stet prove --list-claims` has the exact words.
   or no route at all fits.
 - **Trips** end just where the time unseen is more than the pause on top of the driving time. Where
   no link joins the two gantries, that time comes from a table, and that the table has exactly the
-  fastest route's time is only tested. A reread counts as being seen.
+  fastest route's time is only tested. A reread counts as being seen, so a jam under a gantry doesn't
+  end a trip.
 - **Caps.** Each item belongs to the local day when it was entered. A vehicle's items for a day add
   up to exactly the lesser of its cap and their prices. They're charged in turn until the cap is
   reached, and none is negative or above its price.
 - **Totals.** Each trip's and each day's total is the sum of its items, to the cent, with the right
   counts of inferred links and gaps for review.
 
+These rules take each gantry's time as true, and go by the first of its rereads. So if two gantries'
+times are the wrong way round, the link between them can be charged twice, and after a jam an
+inferred route may not fit the time since the last reread. NOTES.md asks the owner about both.
+
 The proofs take Stet's own libraries at their word, including each zone's offsets and dates. They
 don't say that a run finishes, or how soon.
 
 **Only tested:**
-- reading the files and the options, including which spellings are one plate
+- reading the files and the options, including which spellings are one plate or gantry
 - writing the reports and the summary from the bill and its totals
 - whether a gap's reason is `too_fast` or `no_route`
 - which route is chosen when several tie on both cost and arrival
