@@ -103,6 +103,65 @@ test "every report is the model's, for random traffic across midnight and clock 
   })
 }
 
+// Runs the command in UTC on these rows, which have no headers.
+fn run_on(links: Str, passages: Str, report: Str = "items", cap: Str = "50.00") -> CommandResult {
+  write_file("n.csv", "from,to,min_seconds,prices\n{links}")
+  write_file("c.csv", "vehicle,cap\n*,{cap}\n")
+  write_file("p.csv", "vehicle,gantry,time\n{passages}")
+  run_command("--network n.csv --caps c.csv --zone UTC --report {report} p.csv")
+}
+
+// B and C are so close that a small error in a clock puts their times the wrong way round.
+const close_gantries = "A,B,120,1.00\nB,C,10,5.00\nC,D,120,1.00\n"
+
+const b_is_ahead = """
+  CAR,A,2027-01-04T08:00:00Z
+  CAR,C,2027-01-04T08:03:00Z
+  CAR,B,2027-01-04T08:03:05Z
+  CAR,D,2027-01-04T08:06:00Z
+
+  """
+
+test "a link is charged once if its gantries' times are the wrong way round" with scenarios {
+  with_tool(() => {
+    expect run_on(close_gantries, b_is_ahead) == CommandResult {
+      stdout: """
+        vehicle,trip,day,from,to,entered,exited,kind,reason,price,cap_discount,charged
+        CAR,1,2027-01-04,A,B,2027-01-04T08:00:00+00:00,2027-01-04T08:02:00+00:00,inferred,,1.00,0.00,1.00
+        CAR,1,2027-01-04,B,C,2027-01-04T08:02:00+00:00,2027-01-04T08:03:00+00:00,inferred,,5.00,0.00,5.00
+        CAR,1,2027-01-04,C,B,2027-01-04T08:03:00+00:00,2027-01-04T08:03:05+00:00,review,no_route,0.00,0.00,0.00
+        CAR,1,2027-01-04,B,C,2027-01-04T08:03:05+00:00,2027-01-04T08:03:15+00:00,review,overlap,0.00,0.00,0.00
+        CAR,1,2027-01-04,C,D,2027-01-04T08:03:15+00:00,2027-01-04T08:06:00+00:00,inferred,,1.00,0.00,1.00
+
+        """,
+      stderr: "gantry: 1 vehicle, 7.00 charged, 2 gaps for review\n",
+    }
+  })
+}
+
+test "a link is charged once if its gantries' times tie, and sort against the road" with scenarios {
+  with_tool(() => {
+    seen = """
+      CAR,S1,2027-01-04T08:06:00Z
+      CAR,S3,2027-01-04T08:03:00Z
+      CAR,S2,2027-01-04T08:03:00Z
+      CAR,S4,2027-01-04T08:00:00Z
+      CAR,S3,2027-01-04T08:03:00Z
+      """
+
+    expect run_on("S4,S3,120,1.00\nS3,S2,10,5.00\nS2,S1,120,1.00\n", seen, "review")
+      == CommandResult {
+        stdout: """
+          vehicle,trip,from,to,entered,exited,reason
+          CAR,1,S2,S3,2027-01-04T08:03:00+00:00,2027-01-04T08:03:00+00:00,no_route
+          CAR,1,S3,S2,2027-01-04T08:03:00+00:00,2027-01-04T08:03:10+00:00,overlap
+
+          """,
+        stderr: "gantry: 1 vehicle, 7.00 charged, 2 gaps for review\n",
+      }
+  })
+}
+
 test "no passages give an empty bill" with scenarios {
   with_tool(() => {
     write_file("none.csv", "vehicle,gantry,time\n")
