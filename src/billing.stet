@@ -66,6 +66,7 @@ pub fn rate(take arrived: List<Passage>, tariff: Tariff) -> Bill {
   }
 
   claim every _, items in result { is_fair(items, tariff.road) }
+  claim every _, items in result { trips.charges_no_link_twice(stretches_of(items)) }
   claim every vehicle, items in result {
     keeps_trips_whole(items, vehicle, old arrived, tariff.pause)
   }
@@ -103,6 +104,7 @@ fn rate_in_order(ordered: [Passage], tariff: Tariff) -> Bill {
 
   claim every vehicle, items in result { is_itemized(items, vehicle, ordered, tariff) }
   claim every _, items in result { is_fair(items, tariff.road) }
+  claim every _, items in result { trips.charges_no_link_twice(stretches_of(items)) }
   claim every vehicle, items in result { keeps_trips_whole(items, vehicle, ordered, tariff.pause) }
 
   var bill = Bill()

@@ -65,6 +65,31 @@ test "a link is timed for a lower price after midnight, even if the cap made it 
     == ["AB 5.00", "BC 1.00"]
 }
 
+test "one drive along a one-way road pays for no link twice, however wrong the clocks are" (
+  seed: u32,
+) {
+  var rng = random.new(seed)
+  names = model.gantry_names
+  var links = List<NamedLink>(), arrived = List<Passage>(), passed = helpers.at("08:00:00")
+  for at, gantry in names {
+    if at > 0 {
+      links.push(link(names[at - 1], gantry, 10, "1"))
+      passed += (1 + rng.below(4)) * 10s
+    }
+
+    // Some gantries miss the vehicle, and some times tie.
+    if at == 0 or rng.below(5) > 0 {
+      arrived.push(Passage { vehicle: "CAR", gantry, time: passed + (rng.below(13) - 6) * 10s })
+    }
+  }
+
+  limits = Caps { standard: 50, by_vehicle: Map() }
+  bill = rate(arrived, Tariff { road: in_utc(links), caps: limits, pause: 30m, reread_window: 1m })
+  for gantry in names {
+    expect bill["CAR"].count(item => item.stretch.from == gantry and item.charged > 0) <= 1
+  }
+}
+
 // What the spec asks for two sightings in one trip, before the cap.
 fn gap_cents(world: World, first: Passage, second: Passage) -> Int {
   (left, arrived) = (world.clocks.tick_of(first.time), world.clocks.tick_of(second.time))

@@ -169,3 +169,28 @@ pub spec fn begin_after_pauses(
     }
   }
 }
+
+pub spec fn has_price(stretch: Stretch) -> Bool { stretch.kind is :observed(_) | :inferred(_) }
+
+pub spec fn is_same_trip_and_link(stretch: Stretch, other: Stretch) -> Bool {
+  stretch.trip == other.trip and stretch.from == other.from and stretch.to == other.to
+}
+
+// Gaps for review cut a trip into parts.
+pub spec fn is_in_earlier_part(stretches: [Stretch], at: Int, other: Int) -> Bool {
+  any gap in at..other { stretches.get(gap)?.kind is some(:review(_)) }
+}
+
+// A trip pays for one link in two of its parts only if that link was observed both times.
+pub spec fn charges_no_link_twice(stretches: [Stretch]) -> Bool {
+  every at, first in stretches {
+    every later, second in stretches {
+      if is_same_trip_and_link(first, second)
+          and has_price(first)
+          and has_price(second)
+          and is_in_earlier_part(stretches, at, later) {
+        first.kind is :observed(_) and second.kind is :observed(_)
+      }
+    }
+  }
+}
