@@ -200,7 +200,36 @@ fn Traffic.trip_lines(self, trip: [Sighting]) -> List<Line> {
 
   var lines = List<Line>()
   for at in 1..trip.size { lines += @gap_lines(trip[at - 1], trip[at]) }
-  lines
+  with_overlaps(lines)
+}
+
+// Cuts one trip at its gaps for review, and sets each inferred link beside the other parts.
+fn with_overlaps(lines: [Line]) -> List<Line> {
+  var parts: List<List<Line>> = [[]]
+  for line in lines {
+    parts[parts.size - 1].push(line)
+    if line.kind == "review" { parts.push([]) }
+  }
+
+  var billed = List<Line>()
+  for at, part_lines in parts {
+    for line in part_lines {
+      is_overlap = line.kind == "inferred"
+        and (has_link(parts[..at], line, ["observed", "inferred"])
+          or has_link(parts[at + 1..], line, ["observed"]))
+      billed.push(
+        if is_overlap { Line { ..line, kind: "review", reason: "overlap", price: 0 } } else { line }
+      )
+    }
+  }
+
+  billed
+}
+
+fn has_link(parts: [List<Line>], link: Line, kinds: [Str]) -> Bool {
+  parts.any(lines => {
+    lines.any(line => line.from == link.from and line.to == link.to and kinds.has(line.kind))
+  })
 }
 
 fn Traffic.cap_of(self, vehicle: Str) -> Int {

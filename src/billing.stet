@@ -2,6 +2,7 @@
 import time { Date }
 import ./caps { Caps, Item }
 import ./network { Network }
+import ./overlaps
 import ./passages { Passage }
 import ./trips { Stretch }
 
@@ -10,11 +11,15 @@ pub data Tariff { road: Network, caps: Caps, pause: Duration, reread_window: Dur
 // Each vehicle's items. Vehicles are in order of their names, and items in order of time.
 pub type Bill = Map<Text, List<Item>>
 
-// The items are just what the vehicle's own passages call for, once its rereads are dropped.
+// The items are just what the vehicle's own passages call for, once its rereads are dropped and
+// its overlaps are sent to review.
 pub spec fn is_itemized(items: [Item], vehicle: Str, ordered: [Passage], tariff: Tariff) -> Bool {
   own = passages.of_vehicle(ordered, vehicle)
   sightings = passages.sightings_among(own, own.size, tariff.reread_window)
-  trips.accounts_for(tariff.road, sightings, tariff.pause, sightings.size, stretches_of(items))
+  any routed: List<Stretch> {
+    trips.accounts_for(tariff.road, sightings, tariff.pause, sightings.size, routed)
+      and overlaps.are_sent_to_review(routed, stretches_of(items))
+  }
 }
 
 // Whatever the passages were, nobody pays for a link that doesn't exist, that they couldn't have
@@ -111,7 +116,8 @@ fn rate_in_order(ordered: [Passage], tariff: Tariff) -> Bill {
   for own in passages.by_vehicle(ordered) {
     vehicle = own[0].vehicle
     sightings = passages.without_rereads(own, tariff.reread_window)
-    stretches = trips.stretches(tariff.road, sightings, tariff.pause)
+    routed = trips.stretches(tariff.road, sightings, tariff.pause)
+    stretches = overlaps.send_to_review(routed)
     items = caps.charge(stretches, tariff.road.zone, tariff.caps.of(vehicle))
     prove identical(stretches_of(items), stretches)
     prove is_itemized(items, vehicle, ordered, tariff)

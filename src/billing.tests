@@ -90,17 +90,40 @@ test "one drive along a one-way road pays for no link twice, however wrong the c
   }
 }
 
-// What the spec asks for two sightings in one trip, before the cap.
-fn gap_cents(world: World, first: Passage, second: Passage) -> Int {
+data Toll { from: Text, to: Text, cents: Int, is_observed: Bool }
+
+// What the spec asks for two sightings in one trip. There are no tolls if no route fits.
+fn gap_tolls(world: World, first: Passage, second: Passage) -> List<Toll> {
   (left, arrived) = (world.clocks.tick_of(first.time), world.clocks.tick_of(second.time))
   for road in world.roads {
     if road.from == first.gantry and road.to == second.gantry and road.ticks <= arrived - left {
-      return world.cents_at(road, left)
+      return [
+        Toll { from: road.from, to: road.to, cents: world.cents_at(road, left), is_observed: true },
+      ]
     }
   }
 
-  steps = world.best_route(first.gantry, left, second.gantry, arrived) else return 0
-  steps.sum(step => step.cents)
+  steps = world.best_route(first.gantry, left, second.gantry, arrived) else return []
+  steps.map(step => Toll { from: step.from, to: step.to, cents: step.cents, is_observed: false })
+}
+
+// What one trip costs without its overlaps, before the cap.
+fn trip_cents(world: World, journey: [Passage]) -> Int {
+  var tolls = List<(Int, Toll)>(), gaps = 0
+  for at in 1..journey.size {
+    added = gap_tolls(world, journey[at - 1], journey[at])
+    if added.is_empty() { gaps += 1 }
+    for toll in added { tolls.push((gaps, toll)) }
+  }
+
+  tolls.sum(((own_part, toll)) => {
+    is_elsewhere = tolls.any(((other_part, other)) => {
+      (other.from, other.to) == (toll.from, toll.to)
+        and (other_part < own_part or (other_part > own_part and other.is_observed))
+    })
+
+    if is_elsewhere and not toll.is_observed { 0 } else { toll.cents }
+  })
 }
 
 test "a shuffled, repeated journey over midnight is priced and capped as the model says" (
@@ -128,9 +151,7 @@ test "a shuffled, repeated journey over midnight is priced and capped as the mod
   road = world.network()
   items = rate(arrived, Tariff { road, caps: limits, pause: 30m, reread_window: 10s })["CAR"]
 
-  var expected = 0
-  for at in 1..journey.size { expected += gap_cents(world, journey[at - 1], journey[at]) }
-  expect items.sum(item => item.stretch.price().units) == expected
+  expect items.sum(item => item.stretch.price().units) == trip_cents(world, journey)
 
   // The items cover the whole journey, with no hole and no overlap.
   var (gantry, time) = (journey[0].gantry, journey[0].time)

@@ -176,9 +176,11 @@ pub spec fn is_same_trip_and_link(stretch: Stretch, other: Stretch) -> Bool {
   stretch.trip == other.trip and stretch.from == other.from and stretch.to == other.to
 }
 
-// Gaps for review cut a trip into parts.
+// Gaps for review cut a trip into parts, but overlaps don't.
 pub spec fn is_in_earlier_part(stretches: [Stretch], at: Int, other: Int) -> Bool {
-  any gap in at..other { stretches.get(gap)?.kind is some(:review(_)) }
+  any gap in at..other {
+    stretches.get(gap)?.kind is some(:review(reason)) and reason != :overlap
+  }
 }
 
 // A trip pays for one link in two of its parts only if that link was observed both times.

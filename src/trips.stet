@@ -6,14 +6,15 @@ import ./network { Gantry, Link, Network }
 import ./passages { Sighting }
 import ./routes { Gap, Leg }
 
-// Why a gap needs a person to look at it.
-pub type Reason = too_fast | no_route | same_gantry | unknown_gantry
+// Why a stretch needs a person to look at it. An `overlap` is an inferred link that another part of
+// its trip pays for, and the rest are gaps that no route fits.
+pub type Reason = too_fast | no_route | same_gantry | unknown_gantry | overlap
 
-// Only a link has a price, so there's no way to bill a gap that's under review.
+// Only a link has a price, so there's no way to bill a stretch that's under review.
 pub type Kind =
   | observed(Price)  // a link whose two gantries saw the vehicle, one after the other
   | inferred(Price)  // a link of the cheapest route across a gap
-  | review(Reason)   // a gap that no route fits
+  | review(Reason)   // a gap that no route fits, or an overlap
   | lone             // a trip with one sighting, and so no link
 
 // `trip` counts the vehicle's trips from 1.
@@ -26,6 +27,11 @@ pub fn Stretch.price(self) -> Price {
     :observed(price) | :inferred(price) => price
     :review(_) | :lone => 0
   }
+}
+
+// Whether this cuts its trip into parts, as a gap that no route fits does and an overlap doesn't.
+pub fn Stretch.is_gap(self) -> Bool {
+  @kind is :review(:too_fast | :no_route | :same_gantry | :unknown_gantry)
 }
 
 // `sightings` are one vehicle's, in order.
