@@ -11,15 +11,28 @@ pub data Tariff { road: Network, caps: Caps, pause: Duration, reread_window: Dur
 // Each vehicle's items. Vehicles are in order of their names, and items in order of time.
 pub type Bill = Map<Text, List<Item>>
 
-// The items are just what the vehicle's own passages call for, once its rereads are dropped and
-// its overlaps are sent to review.
-pub spec fn is_itemized(items: [Item], vehicle: Str, ordered: [Passage], tariff: Tariff) -> Bool {
+// The stretches are just what the vehicle's own passages call for, once its rereads are dropped.
+pub spec fn is_routed(
+  stretches: [Stretch],
+  vehicle: Str,
+  ordered: [Passage],
+  tariff: Tariff,
+) -> Bool {
   own = passages.of_vehicle(ordered, vehicle)
   sightings = passages.sightings_among(own, own.size, tariff.reread_window)
+  trips.accounts_for(tariff.road, sightings, tariff.pause, sightings.size, stretches)
+}
+
+// The items are those stretches, with their overlaps sent to review.
+pub spec fn is_itemized(items: [Item], vehicle: Str, ordered: [Passage], tariff: Tariff) -> Bool {
   any routed: List<Stretch> {
-    trips.accounts_for(tariff.road, sightings, tariff.pause, sightings.size, routed)
+    is_routed(routed, vehicle, ordered, tariff)
       and overlaps.are_sent_to_review(routed, stretches_of(items))
   }
+}
+
+pub spec fn shows_no_overlap(items: [Item]) -> Bool {
+  every item in items { item.stretch.kind is not :review(:overlap) }
 }
 
 // Whatever the passages were, nobody pays for a link that doesn't exist, that they couldn't have
@@ -70,8 +83,15 @@ pub fn rate(take arrived: List<Passage>, tariff: Tariff) -> Bill {
     is_itemized(items, vehicle, passages.in_order(old arrived), tariff)
   }
 
+  claim every vehicle, items in result {
+    if shows_no_overlap(items) {
+      is_routed(stretches_of(items), vehicle, passages.in_order(old arrived), tariff)
+    }
+  }
+
   claim every _, items in result { is_fair(items, tariff.road) }
   claim every _, items in result { trips.charges_no_link_twice(stretches_of(items)) }
+  claim every _, items in result { trips.keeps_each_overlap_priced(stretches_of(items)) }
   claim every vehicle, items in result {
     keeps_trips_whole(items, vehicle, old arrived, tariff.pause)
   }
@@ -108,8 +128,13 @@ fn rate_in_order(ordered: [Passage], tariff: Tariff) -> Bill {
   }
 
   claim every vehicle, items in result { is_itemized(items, vehicle, ordered, tariff) }
+  claim every vehicle, items in result {
+    if shows_no_overlap(items) { is_routed(stretches_of(items), vehicle, ordered, tariff) }
+  }
+
   claim every _, items in result { is_fair(items, tariff.road) }
   claim every _, items in result { trips.charges_no_link_twice(stretches_of(items)) }
+  claim every _, items in result { trips.keeps_each_overlap_priced(stretches_of(items)) }
   claim every vehicle, items in result { keeps_trips_whole(items, vehicle, ordered, tariff.pause) }
 
   var bill = Bill()
@@ -122,6 +147,7 @@ fn rate_in_order(ordered: [Passage], tariff: Tariff) -> Bill {
     prove identical(stretches_of(items), stretches)
     prove is_itemized(items, vehicle, ordered, tariff)
     prove is_fair(items, tariff.road)
+    prove trips.begin_after_pauses(stretches, sightings, tariff.pause)
     prove keeps_trips_whole(items, vehicle, ordered, tariff.pause)
     bill[vehicle] = items
   }

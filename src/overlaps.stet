@@ -37,7 +37,11 @@ fn link_of(stretch: Stretch) -> TripLink {
 
 // `routed` are one vehicle's stretches, in order.
 pub fn send_to_review(take routed: List<Stretch>) -> List<Stretch> {
+  proved require every stretch in routed { stretch.kind is not :review(:overlap) }
+
   claim are_sent_to_review(old routed, result)
+  claim trips.charges_no_link_twice(result)
+  claim trips.keeps_each_overlap_priced(result)
 
   // Most vehicles have no gap for review, and needn't have their links looked up.
   if not routed.any(stretch => stretch.is_gap()) { return routed }

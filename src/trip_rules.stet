@@ -196,3 +196,12 @@ pub spec fn charges_no_link_twice(stretches: [Stretch]) -> Bool {
     }
   }
 }
+
+// A link is only an overlap if its trip still has it, with a price, on another row.
+pub spec fn keeps_each_overlap_priced(stretches: [Stretch]) -> Bool {
+  every stretch in stretches {
+    if stretch.kind is :review(:overlap) {
+      any other in stretches { is_same_trip_and_link(stretch, other) and has_price(other) }
+    }
+  }
+}
