@@ -22,10 +22,10 @@ bill. A cap only covers the passages of one run.
 
 | `--report` | Has a row for each |
 |-|-|
-| `items`, the default | link that was `observed` or `inferred`, gap for `review`, and `lone` sighting |
+| `items`, the default | link that was `observed` or `inferred`, gap or overlap for `review`, and `lone` sighting |
 | `trips` | trip |
 | `days` | vehicle and day |
-| `review` | unbilled gap, with its reason: `too_fast`, `no_route`, `same_gantry` or `unknown_gantry` |
+| `review` | unbilled gap, with its reason: `too_fast`, `no_route`, `same_gantry` or `unknown_gantry`, and unbilled link, with the reason `overlap` |
 
 It exits with 0 if the report was written, even with gaps for review, 1 for invalid data, 2 for a
 wrong option or an unreadable file, and 3 if output was lost. One invalid row stops the run before
@@ -51,10 +51,33 @@ Each is CSV in UTF-8, with a header. Columns may be in any order, and others are
 - **Missed gantries.** If no link joins two sightings in the time, the vehicle pays for the cheapest
   route that does, at any speed within the minimum times. Each missed gantry is timed as early as
   that price allows, so the times inside an inferred route are estimates.
+- **Overlaps.** A wrong gantry clock can put one link into the routes on both sides of a gap for
+  review. So those gaps cut a trip into parts, and an inferred link goes to review as `overlap` if an
+  earlier part of its trip has that link too, or a later part has it observed. It keeps its row,
+  costs nothing and uses none of the cap. The totals and the summary count it as a gap for review,
+  and not as an inferred link, but it doesn't cut the trip further. An observed link is always
+  charged, and a link isn't an overlap for coming up twice in one part or in two trips.
 - **Midnight.** A trip carries on over midnight, and each link counts toward the day when it was
   entered.
 - **Caps.** Links are charged in order. The one that reaches the cap is charged what's left, and the
   rest of the day is free. `cap_discount` shows the difference.
+
+## Limits
+
+- A real second drive over an inferred link, after a gap for review in the same trip, is left
+  unbilled, as an `overlap`.
+- If some route does fit between two gantries whose times are the wrong way round, it's billed.
+- Prices and routes go by the first of a gantry's rereads. So after a jam, a vehicle pays the price
+  from when the jam began, and its inferred route may not fit the time since the last reread.
+- A silence longer than the pause plus the driving time ends a trip, even if a slower route would
+  fit. That stretch goes unbilled, with nothing for review. A longer `--pause` bills it, and joins
+  more trips that were really separate.
+- A vehicle that leaves the road and joins it again within the pause looks like one that gantries
+  missed, so it pays for an inferred route. A shorter `--pause` makes that rarer.
+- Routes are compared before the cap. So a link may be timed for a lower price after midnight and
+  be charged, when the cap would have made it free before midnight.
+- A file needs no final line break. So one that was cut short is billed as it is, if its last row
+  still makes sense, as when a cap of `20.00` became `2`.
 
 Everything is held in memory. 2.6 million passages on 3,600 gantries took 8 seconds and 1.2 GB.
 The cost of the network grows with the square of its gantries, so 19,600 took 35 seconds and 9 GB
@@ -67,7 +90,7 @@ length took about 50 ms.
 bill that's about to be printed. `stet prove --list-claims` has the exact words.
 - **Everyone is billed.** Every vehicle that was seen has a bill, and no other does. Its items
   are just what its own passages call for, by the rules below. Within a trip, each item starts where
-  and when the last one ended, and no two items overlap in time.
+  and when the last one ended, and no two items cover the same time.
 - **Repeats.** The same passages give the same bill, in any order and with any number of exact
   copies. A reading is dropped just when the same gantry read that vehicle within the window before.
 - **Prices.** Every item with a price is a link of the network, had at least that link's minimum
@@ -76,9 +99,13 @@ bill that's about to be printed. `stet prove --list-claims` has the exact words.
   they get an inferred route, which passes no gantry twice. No other route or timing that fits is
   cheaper, or as cheap and able to arrive sooner, leaving out routes that loop back to the first
   gantry. A missed gantry is only timed later than the vehicle could have got there if the next link
-  cost more until then.
+  cost more until then. Routes are compared at full price, with any overlaps still in them.
 - **Review.** A gap goes to review just when a gantry is unknown, both sightings are at one gantry,
   or no route at all fits.
+- **Overlaps.** An inferred link goes to review just when an earlier part of its trip has that link,
+  or a later part has it observed. It keeps its trip, gantries and times, and no other item's kind
+  or price changes. A trip is charged for one link in two of its parts only if that link was
+  observed both times. An overlap's link is always still in its trip, with its price, on another row.
 - **Trips** end just where the time unseen is more than the pause on top of the driving time. Where
   no link joins the two gantries, that time comes from a table, and that the table has exactly the
   fastest route's time is only tested. A reread counts as being seen, so a jam under a gantry doesn't
@@ -87,11 +114,9 @@ bill that's about to be printed. `stet prove --list-claims` has the exact words.
   up to exactly the lesser of its cap and their prices. They're charged in turn until the cap is
   reached, and none is negative or above its price.
 - **Totals.** Each trip's and each day's total is the sum of its items, to the cent, with the right
-  counts of inferred links and gaps for review.
+  counts of inferred links and gaps for review, where an overlap counts as a gap.
 
-These rules take each gantry's time as true, and go by the first of its rereads. So if two gantries'
-times are the wrong way round, the link between them can be charged twice, and after a jam an
-inferred route may not fit the time since the last reread. NOTES.md asks the owner about both.
+These rules take each gantry's time as true, and go by the first of its rereads. See Limits above.
 
 The proofs take Stet's own libraries at their word, including each zone's offsets and dates. They
 don't say that a run finishes, or how soon.
@@ -104,7 +129,7 @@ don't say that a run finishes, or how soon.
 
 The tests compare all four reports with a slow model of the whole command, on small random roads,
 across midnight and clock changes. A script also audits the built program's reports against
-simulated drivers.
+simulated drivers, and another does so on a road with a wrong clock.
 
 **Checked at run time:** that a network has no link twice, and that no fastest time is negative.
 Each inferred route is also checked to fit, though that's proved.

@@ -43,6 +43,7 @@ test "a gap that no route fits goes to review, and the rest of its trip is bille
   expect rated("X 08:00:00") == ["1 XX 08:00-08:00 review(unknown_gantry)"]
 }
 
+// These are the routes before overlaps.stet sends the second BC to review.
 test "if two gantries' times are the wrong way round, the link between them is inferred twice" {
   expect rated("A 08:00:00, C 08:05:00, B 08:05:01, D 08:10:00") == [
     "1 AB 08:00-08:02 inferred(1.00)",
