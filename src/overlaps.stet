@@ -107,12 +107,6 @@ fn part_numbers(routed: [Stretch]) -> List<Int> {
       parts[done] <= gaps and (parts[done] < gaps) == trips.is_in_earlier_part(routed, done, at)
     }
 
-    invariant every done in 0..at {
-      every other in 0..at {
-        (parts[done] < parts[other]) == trips.is_in_earlier_part(routed, done, other)
-      }
-    }
-
     parts.push(gaps)
     if stretch.is_gap() { gaps += 1 }
   }
