@@ -1,7 +1,11 @@
 # Notes
 
 ## Open questions about the spec
-None.
+1. Should two billed files with the same bytes be refused if all their rows that aren't 0.00 are
+   before `--since`? They're accepted, since those days count toward nothing.
+2. Two real rounds of adjustments can have the same bytes, as when a debit is credited and then
+   debited again. They're refused like a doubled file, so staff have to add a blank line to one.
+   Should a report carry something that tells rounds apart?
 
 ## Rules that must always hold
 1. Nobody pays more than their cap for a day.
@@ -16,6 +20,13 @@ None.
 8. A link goes to review as `overlap` only if the same trip still has that link, with its price, on
    another row.
 9. The rule for overlaps changes nothing on the bill of a vehicle that has none.
+10. On each day that's compared, what a vehicle was billed plus its adjustment is exactly what's due,
+    or is less and marked as held. So it's never above the cap.
+11. Running again, with the adjustments report as one more `--billed`, charges and credits nothing.
+12. A credit is never held, and days are never netted against each other.
+13. No adjustments are printed if a billed file is invalid or doubled, if a vehicle's billed for a
+    day is below zero, or if it's above zero on a day with no passage or item of any vehicle. Days
+    before `--since` only have to be valid.
 
 ## Other rules
 - Overlaps are decided for all links at once, from the routes as they were inferred, and before the
@@ -49,3 +60,11 @@ None.
 - A link from a gantry to itself, a link or a cap that's listed twice, and a network with no links
   are refused.
 - A name that a spreadsheet would run as a formula is printed with a `'` before it.
+- In a billed file, a name is read as in the other files, less any `'` that a report put there.
+- Any passage shows that its local day was given, even a reread or one at an unknown gantry.
+- A vehicle's adjustments follow its rows in the days report, which aren't in order of date if the
+  clocks went back over midnight. A day that was only billed comes before the first later day.
+- If several days could be refused, the message names the earliest, and then the first vehicle by
+  name. A billed below zero is reported before a day with no passages.
+- Billed rows that are too large to add up, past 92,233,720,368,547,758.07 of charges or of refunds,
+  are refused as invalid data.
