@@ -1,7 +1,9 @@
 // Short ways for tests to write their inputs.
-import time
+import time { Date }
 import tzdata
 import zone { Zone }
+import ./billed
+import ./money { Money }
 import ./network { NamedLink, Network, Seconds }
 import ./passages { Passage }
 import ./prices { Schedule }
@@ -28,5 +30,16 @@ pub fn sightings(text: Str, vehicle: Str = "CAR") -> List<Passage> {
   text.split(',').map(sighting => {
     [name, clock] = sighting.words().list() else panic("not a gantry and a time")
     Passage { vehicle, time: at(clock), gantry: name }
+  })
+}
+
+// A day such as "04", in January 2027.
+pub fn date(day: Str) -> Date { Date.parse("2027-01-{day}") else panic("not a day") }
+
+// Reads billed rows from a text such as "CAR 04 8.00, CAR 05 -1.50".
+pub fn billed_rows(text: Str) -> List<billed.Row> {
+  text.split(',').map(row => {
+    [vehicle, day, amount] = row.words().list() else panic("not a vehicle, a day and an amount")
+    billed.Row { vehicle, day: date(day), charged: Money.read(amount) else panic("not an amount") }
   })
 }

@@ -1,9 +1,11 @@
-// Reads the three kinds of CSV file. A row that can't be read fails its file, since skipping it
+// Reads the four kinds of CSV file. A row that can't be read fails its file, since skipping it
 // would change somebody's bill without a trace.
 import csv
-import time
+import time { Date }
 import unicode
+import ./billed
 import ./caps { Cap, Caps }
+import ./money { Money }
 import ./network { NamedLink, Seconds }
 import ./passages { Passage }
 import ./prices { Schedule }
@@ -82,6 +84,22 @@ pub fn read_caps(text: Str) -> Caps {
   }
 
   Caps { standard, by_vehicle }
+}
+
+// Reads a report that was sent, in which a name may have a ' to keep a spreadsheet from running it.
+pub fn read_billed(text: Str) -> List<billed.Row> {
+  var rows = List<billed.Row>()
+  for_each_row(text, ["vehicle", "day", "charged"], cells => {
+    day = Date.parse(cells[1])
+      else fail BadRow { message: "day has to be a date, as in 2027-01-04" }
+    charged = Money.read(cells[2]) else fail BadRow {
+      message: "charged has to be an amount in whole cents, as in 8.00 or -1.50",
+    }
+
+    rows.push(billed.Row { vehicle: vehicle_id(csv.unescape_formula(cells[0])), day, charged })
+  })
+
+  rows
 }
 
 // Cameras and staff differ in how they capitalize a plate, which mustn't give it a second cap.

@@ -1,5 +1,5 @@
 import random { Rng }
-import ./helpers { link, sightings }
+import ./helpers { billed_rows, link, sightings }
 
 test "columns are found by name, and a passage is the same however it's spelled" {
   text =
@@ -87,6 +87,33 @@ test "caps need a standard one, and only one for each vehicle" {
   ) fails Invalid { line: 4, .. }
 }
 
+test "billed rows are read with their signs, and without the marks that protect a name" {
+  text = """
+    Charged,due,day,vehicle
+    8.00,1,2027-01-04,car
+    -1.50,1,2027-01-05, '=1
+    0,1,2027-01-04,''=1
+    2.5,1,2027-01-04,'A
+    """
+
+  expect read_billed(text) == billed_rows("CAR 04 8, =1 05 -1.50, '=1 04 0, 'A 04 2.50")
+}
+
+test "a billed row that can't be read is refused with its line" {
+  row = each(
+    "CAR,2027-01-04,1.005",
+    "CAR,2027-01-04,free",
+    "CAR,2027-01-04,",
+    "CAR,2027-01-04,1,50",
+    "CAR,2027-01-04,92233720368547758.08",
+    "CAR,2027-02-30,1",
+    "CAR,2027-1-4,1",
+    "CAR,2027-01-04T08:00:00Z,1",
+    ",2027-01-04,1",
+  )
+  expect read_billed("vehicle,day,charged\nCAR,2027-01-04,1\n{row}\n") fails Invalid { line: 3, .. }
+}
+
 // A name of one to three words, as it should be printed.
 fn random_name(edit rng: Rng) -> Text {
   words = ["A", "AB", "12", "B-1", "\u{d6}L", "\u{416}"]
@@ -119,6 +146,7 @@ test "in every file, a name is what a reader sees, however it's encoded" (seed: 
   expect read_passages("vehicle,gantry,time\n{cell},{cell},2027-01-05T08:00:00Z\n")
     == [Passage { vehicle: name, gantry: name, time: helpers.at("08:00:00") }]
   expect read_caps("vehicle,cap\n*,8\n{cell},1\n").by_vehicle.keys() == [name]
+  expect read_billed("vehicle,day,charged\n{cell},2027-01-04,1\n")[0].vehicle == name
   expect read_links("{links_header}{cell},X,60,1\nX,{cell},60,1\n")
     == [link(name, "X", 60, "1"), link("X", name, 60, "1")]
 
