@@ -4,6 +4,8 @@ import io
 import system
 import tzdata
 import zone { Zone }
+import ./adjustments
+import ./billed
 import ./billing { Tariff }
 import ./inputs
 import ./network { Network }
@@ -20,10 +22,14 @@ data Options {
   // a trip ends if a vehicle is unseen for longer than this, on top of its driving time
   pause: Span = 30m,
   reread_window: Span = 1m,  // a gantry's readings of a vehicle count once if they're this close
+  // for adjustments: a report that was sent, with the columns vehicle, day and charged
+  billed: List<cli.File>,
 }
+  where report is not :adjustments or billed.size > 0, "--report adjustments needs --billed",
+    report is :adjustments or billed.is_empty(), "--billed is only for --report adjustments"
 
 Options is cli.Cli {
-  passages as "PASSAGES", zone as "--zone NAME", report as "--report"
+  passages as "PASSAGES", zone as "--zone NAME", report as "--report", billed as "--billed PATH"
 }
 
 type Files = List<cli.File> where it.size > 0
@@ -51,13 +57,35 @@ fn run(options: Options, local: Zone) {
   var arrived = List<Passage>()
   for file in options.passages { arrived.append(load(file, inputs.read_passages)) }
 
-  bill = billing.rate(arrived, tariff)
-  io.with_stdout(add => reports.write(options.report, bill, tariff, add)) catch e {
-    fail Failure.write_failed("the output is incomplete: {e.text()}")
+  summary = if options.report is :adjustments {
+    print_adjustments(options, arrived, tariff)
+  } else {
+    bill = billing.rate(arrived, tariff)
+    io.with_stdout(add => reports.write(options.report, bill, tariff, add)) catch e {
+      fail lost_output(e)
+    }
+
+    reports.summary(bill)
   }
 
-  io.print_error("gantry: {reports.summary(bill)}")
+  io.print_error("gantry: {summary}")
 }
+
+// Returns the summary.
+fn print_adjustments(options: Options, take arrived: List<Passage>, tariff: Tariff) -> Text {
+  var sent = List<billed.Row>()
+  for file in options.billed { sent.append(load(file, inputs.read_billed)) }
+
+  bill = billing.rate(arrived, tariff)
+  adjusted = adjustments.work_out(bill, sent) catch _ {
+    fail Failure.invalid_input("the billed amounts are too large to add up")
+  }
+
+  io.with_stdout(add => reports.write_adjustments(adjusted, add)) catch e { fail lost_output(e) }
+  reports.adjustments_summary(adjusted, bill)
+}
+
+fn lost_output(e: io.Error) -> Failure { :write_failed("the output is incomplete: {e.text()}") }
 
 // Prints the message on standard error, with any control characters escaped, and returns the code.
 fn report_error(exit_code: u8, message: Str) -> u8 {

@@ -426,3 +426,217 @@ test "a reader that goes away ends the tool with 141" with scenarios {
     expect process.wait_for_exit(1m) == 141
   })
 }
+
+// The road and the passages that most of the tests of adjustments use.
+const detour_road = "A,B,120,2.00\nB,C,120,3.00\nA,X,120,0.50\nX,C,120,0.50\nC,D,120,0.40\n"
+
+const on_time = """
+  CAR1,A,2027-01-04T08:00:00+01:00
+  CAR1,B,2027-01-04T08:03:00+01:00
+  CAR1,C,2027-01-04T08:06:00+01:00
+  CAR1,A,2027-01-04T17:00:00+01:00
+  CAR1,C,2027-01-04T17:06:00+01:00
+  CAR2,A,2027-01-04T08:00:00+01:00
+  CAR2,C,2027-01-04T08:06:00+01:00
+  CAR4,A,2027-01-04T09:00:00+01:00
+  CAR4,C,2027-01-04T09:05:00+01:00
+  """
+
+const came_late = """
+  CAR1,B,2027-01-04T17:03:00+01:00
+  CAR2,X,2027-01-04T08:03:00+01:00
+  CAR3,C,2027-01-04T10:00:00+01:00
+  CAR3,D,2027-01-04T10:03:00+01:00
+  CAR4,X,2027-01-04T09:01:00+01:00
+  """
+
+const days_sent = """
+  vehicle,day,cap,inferred_links,review_gaps,price,cap_discount,charged
+  CAR1,2027-01-04,8.00,2,0,6.00,0.00,6.00
+  CAR2,2027-01-04,8.00,2,0,1.00,0.00,1.00
+  CAR4,2027-01-04,8.00,2,0,1.00,0.00,1.00
+
+  """
+
+const first_round = """
+  vehicle,day,billed,due,status,charged
+  CAR1,2027-01-04,6.00,8.00,debit,2.00
+  CAR3,2027-01-04,0.00,0.40,debit,0.40
+  CAR4,2027-01-04,1.00,0.50,credit,-0.50
+
+  """
+
+// Runs the command on that road, with a file for each of `passages`, which have no headers.
+fn run_on_detour(options: Str, passages: [Str], zone: Str = "Europe/Oslo") -> CommandResult {
+  write_file("n.csv", "from,to,min_seconds,prices\n{detour_road}")
+  write_file("c.csv", "vehicle,cap\n*,8.00\n")
+  var command = "--network n.csv --caps c.csv --zone {zone} {options}"
+  for at, rows in passages {
+    write_file("p{at}.csv", "vehicle,gantry,time\n{rows}\n")
+    command.add(" p{at}.csv")
+  }
+
+  run_command(command)
+}
+
+// Asks for the adjustments to `sent`, which is saved as sent.csv.
+fn adjust(
+  sent: Str,
+  passages: [Str],
+  options: Str = "",
+  zone: Str = "Europe/Oslo",
+) -> CommandResult {
+  write_file("sent.csv", sent)
+  run_on_detour("--report adjustments {options} --billed sent.csv", passages, zone)
+}
+
+fn adjusted(rows: [Str], summary_line: Str) -> CommandResult {
+  CommandResult {
+    stdout: "vehicle,day,billed,due,status,charged\n" + rows.map(row => "{row}\n").join(""),
+    stderr: "gantry: {summary_line} for review\n",
+  }
+}
+
+test "late passages are debited up to the cap, or credited" with scenarios {
+  with_tool(() => {
+    expect adjust(days_sent, [on_time, came_late]) == CommandResult {
+      stdout: first_round,
+      stderr: "gantry: 2.40 debited, 0.50 credited, 0.00 held, 1 gap for review\n",
+    }
+
+    write_file("adjusted.csv", first_round)
+    expect adjust(days_sent, [on_time, came_late], "--billed adjusted.csv")
+      == adjusted([], "0.00 debited, 0.00 credited, 0.00 held, 1 gap")
+  })
+}
+
+test "a second round is set against the items that were sent and the first round" with scenarios {
+  with_tool(() => {
+    sent = run_on_detour("--report items", [on_time]).stdout
+    write_file("adjusted.csv", first_round)
+    later = "CAR1,D,2027-01-04T17:09:00+01:00\nCAR2,D,2027-01-04T08:09:00+01:00"
+    expect adjust(sent, [on_time, came_late, later], "--billed adjusted.csv") == adjusted(
+      ["CAR2,2027-01-04,1.00,1.40,debit,0.40"],
+      "0.40 debited, 0.00 credited, 0.00 held, 1 gap",
+    )
+  })
+}
+
+test "a day that was billed past its cap, and a misread plate, are credited" with scenarios {
+  with_tool(() => {
+    morning = """
+      CAR1,A,2027-01-04T08:00:00+01:00
+      CAR1,B,2027-01-04T08:03:00+01:00
+      CAR1,C,2027-01-04T08:06:00+01:00
+      =1,C,2027-01-04T08:00:00+01:00
+      =1,D,2027-01-04T08:03:00+01:00
+      """
+
+    evening = """
+      CAR1,A,2027-01-04T17:00:00+01:00
+      CAR1,B,2027-01-04T17:03:00+01:00
+      CAR1,C,2027-01-04T17:06:00+01:00
+      """
+
+    sent = """
+      charged,day,vehicle
+      0.40,2027-01-04,'=1
+      5.00,2027-01-04,car1
+      5.00,2027-01-04,car1
+      3.00,2027-01-04,CARI
+      """
+
+    expect adjust(sent, [morning, evening]) == adjusted(
+      ["CAR1,2027-01-04,10.00,8.00,credit,-2.00", "CARI,2027-01-04,3.00,0.00,credit,-3.00"],
+      "0.00 debited, 5.00 credited, 0.00 held, 0 gaps",
+    )
+  })
+}
+
+test "an adjustment's name is protected and quoted as in the other reports" with scenarios {
+  with_tool(() => {
+    sent = "vehicle,day,charged\n'=1,2027-01-04,1\n\"A,1\",2027-01-04,2\nB-1,2027-01-04,3\n"
+    expect adjust(sent, [on_time]).stdout.lines()[1..4] == [
+      `"'=1","2027-01-04","1.00","0.00","credit","-1.00"`,
+      `"A,1",2027-01-04,2.00,0.00,credit,-2.00`,
+      `B-1,2027-01-04,3.00,0.00,credit,-3.00`,
+    ]
+  })
+}
+
+test "every name that a report prints is read back as the same vehicle" (seed: u32) with scenarios {
+  with_tool(() => {
+    var rng = random.new(seed), seen = ""
+    pieces = ["'", "=", "-", "+", "@", ";", ",", `""`, " A", "1", "e", "true", "ß", "\u{ff1d}"]
+    for _ in 0..20 {
+      name = List.filled_by(1 + rng.below(4), _ => pieces[rng.below(pieces.size)]).join("")
+      seen.add("\"{name}\",C,2027-01-04T08:00:00Z\n\"{name}\",D,2027-01-04T08:03:00Z\n")
+    }
+
+    unbilled = adjust("vehicle,day,charged\n", [seen]).stdout
+    for sent in [
+      unbilled,
+      run_on_detour("--report days", [seen]).stdout,
+      run_on_detour("--report items", [seen]).stdout,
+    ] {
+      expect adjust(sent, [seen]) == adjusted([], "0.00 debited, 0.00 credited, 0.00 held, 0 gaps")
+    }
+  })
+}
+
+test "adjustments follow the days report, even if the clocks go back over midnight" with scenarios {
+  with_tool(() => {
+    seen = """
+      CAR,C,2010-11-07T00:00:30-02:30
+      CAR,D,2010-11-06T23:03:00-03:30
+      CAR,A,2010-11-06T23:50:00-03:30
+      CAR,X,2010-11-06T23:53:00-03:30
+      VAN,A,2010-11-05T12:00:00Z
+      VAN,A,2010-11-08T12:00:00Z
+      """
+
+    expect run_on_detour("--report days", [seen], "America/St_Johns").stdout
+        .lines()[1..3]
+        .map(line => line[..14])
+      == ["CAR,2010-11-07", "CAR,2010-11-06"]
+
+    sent = "vehicle,day,charged\nCAR,2010-11-08,1\nCAR,2010-11-05,2\n"
+    expect adjust(sent, [seen], zone: "America/St_Johns") == adjusted(
+      [
+        "CAR,2010-11-05,2.00,0.00,credit,-2.00",
+        "CAR,2010-11-07,0.00,0.40,debit,0.40",
+        "CAR,2010-11-06,0.00,0.50,debit,0.50",
+        "CAR,2010-11-08,1.00,0.00,credit,-1.00",
+      ],
+      "0.90 debited, 3.00 credited, 0.00 held, 0 gaps",
+    )
+  })
+}
+
+fn refused(exit_code: u8, message: Str) -> CommandResult {
+  CommandResult { exit_code, stderr: "gantry: {message}\n" }
+}
+
+test "a billed file that's invalid or missing prints no adjustments" with scenarios {
+  with_tool(() => {
+    expect adjust("vehicle,day,charged\nCAR1,2027-01-04,6.005\n", [on_time])
+      == refused(1, "sent.csv:2: charged has to be an amount in whole cents, as in 8.00 or -1.50")
+    expect adjust(trips, [on_time]) == refused(1, "sent.csv: there's no column called day")
+    expect adjust("{days_sent}VAN,2027-01-04,,,,,,92233720368547758.07\n", [on_time])
+      == refused(1, "the billed amounts are too large to add up")
+    expect adjust(days_sent, [on_time], "--billed x.csv")
+      == refused(2, "x.csv: no such file or folder")
+  })
+}
+
+test "the adjustments report and its options need each other" with scenarios {
+  with_tool(() => {
+    write_file("sent.csv", days_sent)
+    other = each("", "--report items", "--report trips", "--report days", "--report review")
+    options = each("--report adjustments", "{other} --billed sent.csv")
+    result = run_on_detour(options, [on_time])
+    expect result.exit_code == 2
+      and result.stdout == ""
+      and result.stderr.contains("--report adjustments")
+  })
+}

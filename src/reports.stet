@@ -1,7 +1,8 @@
-// Writes a bill as CSV.
+// Writes a bill, or its adjustments, as CSV.
 import csv
 import io
 import zone { Zone }
+import ./adjustments { Adjustments, Status }
 import ./billing { Bill, Tariff }
 import ./caps { Item }
 import ./money { Money }
@@ -12,9 +13,12 @@ pub table Report | columns: Str {
   trips          | "vehicle,trip,from,to,entered,exited,inferred_links,review_gaps,price,cap_discount,charged"
   days           | "vehicle,day,cap,inferred_links,review_gaps,price,cap_discount,charged"
   review         | "vehicle,trip,from,to,entered,exited,reason"
+  adjustments    | "vehicle,day,billed,due,status,charged"
 }
 
 pub fn write(report: Report, bill: Bill, tariff: Tariff, add: fn([u8]) fails io.Error) {
+  proved require report is not :adjustments
+
   add("{report.columns}\n")
 
   // Names come from outside, so this is the writer that keeps a spreadsheet from running them.
@@ -34,10 +38,62 @@ pub fn summary(bill: Bill) -> Text {
   }
 
   vehicles = bill.size.with_noun("vehicle", "vehicles")
-  "{vehicles}, {charged} charged, {review_gaps.with_noun("gap", "gaps")} for review"
+  "{vehicles}, {charged} charged, {for_review(review_gaps)}"
+}
+
+fn for_review(gaps: Int) -> Text { "{gaps.with_noun("gap", "gaps")} for review" }
+
+pub fn write_adjustments(adjusted: Adjustments, add: fn([u8]) fails io.Error) {
+  add("{Report.adjustments.columns}\n")
+  for vehicle, days in adjusted {
+    for day, adjustment in days {
+      cells: List<Text> = [
+        vehicle,
+        "{day}",
+        "{adjustment.billed}",
+        "{adjustment.due}",
+        adjustment.status.name,
+      ]
+      add(line_with_amount(cells, adjustment.charged()))
+    }
+  }
+}
+
+// The writer would quote every cell of a row that has a minus sign. That's only needed if the row's
+// name is a risk, so otherwise the amount is added bare.
+fn line_with_amount(cells: [Text], amount: Money) -> Text {
+  var sheet = csv.Writer.for_people(',', line_ending: :lf)
+  sheet.write_row(cells)
+  line = sheet.take_text()
+  quote = if line.ends_with("\"\n") { "\"" } else { "" }
+  "{line.trim_suffix("\n")},{quote}{amount}{quote}\n"
+}
+
+pub fn adjustments_summary(adjusted: Adjustments, bill: Bill) -> Text {
+  var review_gaps = 0
+  for _, items in bill {
+    review_gaps += items.count(item => item.stretch.kind is :review(_))
+  }
+
+  (debited, credited) = (total_of(adjusted, :debit), total_of(adjusted, :credit))
+  "{debited} debited, {credited} credited, 0.00 held, {for_review(review_gaps)}"
+}
+
+// How far billed is from due, over all the adjustments that have this status.
+fn total_of(adjusted: Adjustments, status: Status) -> Money {
+  var total: Money = 0
+  for _, days in adjusted {
+    for _, adjustment in days {
+      if adjustment.status == status { total += (adjustment.due - adjustment.billed).abs() }
+    }
+  }
+
+  total
 }
 
 fn rows(report: Report, vehicle: Str, items: [Item], tariff: Tariff) -> List<List<Text>> {
+  proved require report is not :adjustments
+
   local = tariff.road.zone
   match report {
     :items => items.map(item => item_row(vehicle, item, local))
@@ -50,6 +106,7 @@ fn rows(report: Report, vehicle: Str, items: [Item], tariff: Tariff) -> List<Lis
       row + total_cells(total)
     })
     :review => items.filter_map(item => review_row(vehicle, item, local))
+    :adjustments => never
   }
 }
 

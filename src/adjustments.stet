@@ -1,0 +1,67 @@
+// Sets what's due beside what was already billed, to find what's left to charge or refund.
+import time { Date }
+import ./billed { Billed }
+import ./billing { Bill }
+import ./caps { Item }
+import ./money { Money }
+import ./totals
+
+pub type Status = debit | credit
+
+pub data Adjustment { billed: Money, due: Money, status: Status }
+
+pub fn Adjustment.charged(self) -> Money { @due - @billed }
+
+// Each vehicle's days on which billed and due differ, in the order of the days report.
+pub type Adjustments = Map<Text, Map<Date, Adjustment>>
+
+pub fn work_out(bill: Bill, sent: [billed.Row]) -> Adjustments {
+  sums = billed.add_up(sent)
+  var adjustments = Adjustments()
+  for vehicle in vehicles_of(bill, sums) {
+    days = differences(bill.get(vehicle) else [], sums.get(vehicle) else Map())
+    if not days.is_empty() { adjustments[vehicle] = days }
+  }
+
+  adjustments
+}
+
+fn vehicles_of(bill: Bill, sums: Billed) -> List<Text> {
+  var vehicles = bill.keys() + sums.keys()
+  vehicles.sort()
+  vehicles.dedup()
+  vehicles
+}
+
+// Compares one vehicle's items with what it was billed.
+fn differences(items: [Item], billed_by_day: Map<Date, Money>) -> Map<Date, Adjustment> {
+  rated = totals.by(items, item => item.day)
+  only_billed = billed_by_day.keys().filter(day => not rated.has(day)).sorted()
+
+  var days = Map<Date, Adjustment>()
+  for day in merged(rated.keys(), only_billed) {
+    (sum, due) = (billed_by_day.get(day) else 0, rated.get(day)?.charged else 0)
+    if due != sum {
+      days[day] = Adjustment { billed: sum, due, status: if due > sum { :debit } else { :credit } }
+    }
+  }
+
+  days
+}
+
+// Puts each of the sorted `others` before the first of `days` that's later. `days` keep their
+// order, which isn't by date if the clocks went back over midnight.
+fn merged(days: [Date], others: [Date]) -> List<Date> {
+  var all = List<Date>(), next = 0
+  for day in days {
+    while next < others.size and others[next] < day {
+      all.push(others[next])
+      next += 1
+    }
+
+    all.push(day)
+  }
+
+  all.extend(others[next..])
+  all
+}
