@@ -1,9 +1,11 @@
 // Sets what's due beside what was already billed, to find what's left to charge or refund.
 import time { Date }
+import zone { Zone }
 import ./billed { Billed }
 import ./billing { Bill }
 import ./caps { Item }
 import ./money { Money }
+import ./passages { Passage }
 import ./totals
 
 pub type Status = debit | credit
@@ -15,8 +17,17 @@ pub fn Adjustment.charged(self) -> Money { @due - @billed }
 // Each vehicle's days on which billed and due differ, in the order of the days report.
 pub type Adjustments = Map<Text, Map<Date, Adjustment>>
 
-pub fn work_out(bill: Bill, sent: [billed.Row]) -> Adjustments {
+pub fn local_days(arrived: [Passage], local: Zone) -> Set<Date> {
+  var days = Set<Date>()
+  for passage in arrived { _ = days.add(local.to_local(passage.time).date) }
+  days
+}
+
+// `passage_days` are the local days of the passages that the bill was made from.
+pub fn work_out(bill: Bill, passage_days: Set<Date>, sent: [billed.Row]) -> Adjustments {
   sums = billed.add_up(sent)
+  billed.check(sums, passage_days.union(item_days(bill)))
+
   var adjustments = Adjustments()
   for vehicle in vehicles_of(bill, sums) {
     days = differences(bill.get(vehicle) else [], sums.get(vehicle) else Map())
@@ -24,6 +35,15 @@ pub fn work_out(bill: Bill, sent: [billed.Row]) -> Adjustments {
   }
 
   adjustments
+}
+
+fn item_days(bill: Bill) -> Set<Date> {
+  var days = Set<Date>()
+  for _, items in bill {
+    for item in items { _ = days.add(item.day) }
+  }
+
+  days
 }
 
 fn vehicles_of(bill: Bill, sums: Billed) -> List<Text> {

@@ -16,5 +16,22 @@ test "rows that are too large to add up are refused, in any order" {
     "CAR 04 {most}, VAN 05 0.01",
     "CAR 04 -{most}, CAR 04 -1",
   )
-  expect add_up(billed_rows(rows)) fails TooLarge {}
+  expect add_up(billed_rows(rows)) fails :too_large
+}
+
+fn check_on_the_4th(rows: Str) { check(add_up(billed_rows(rows)), Set.of([date("04")])) }
+
+test "a day's sum decides whether it's refused, and not its rows" {
+  check_on_the_4th("CAR 04 -1, CAR 04 1, VAN 04 0.01, CAR 05 2, CAR 05 -2, VAN 06 0")
+  expect check_on_the_4th("CAR 04 1, CAR 04 -1.01, VAN 04 5") fails :below_zero("CAR", _)
+  expect check_on_the_4th("CAR 04 1, CAR 05 0.01") fails :no_traffic(_)
+}
+
+test "a refusal names the earliest day, and then the first vehicle" {
+  expect check_on_the_4th("A 02 1, A 05 -1, C 04 -1, B 04 -1") fails :below_zero("B", Date {
+    day: 4,
+    ..,
+  })
+
+  expect check_on_the_4th("A 06 1, B 03 1, C 05 1") fails :no_traffic(Date { day: 3, .. })
 }

@@ -46,6 +46,27 @@ fn load<T: Owned>(file: cli.File, parse: fn(Str) -> T fails inputs.Invalid) -> T
   }
 }
 
+// Equal rows each count, so a file that's given twice would be refunded in full.
+fn load_billed(files: [cli.File]) -> List<billed.Row> {
+  var sent = List<billed.Row>(), name_by_contents = Map<Text, Text>()
+  for file in files {
+    (contents, rows) = load(file, text => (copy text, inputs.read_billed(text)))
+    if rows.any(row => row.charged != 0) {
+      if name_by_contents.get(contents) is some(first) {
+        fail Failure.invalid_input(
+          "{first} and {file.text()} are the same, so their rows would count twice"
+        )
+      }
+
+      name_by_contents[contents] = file.text()
+    }
+
+    sent.append(rows)
+  }
+
+  sent
+}
+
 fn run(options: Options, local: Zone) {
   tariff = Tariff {
     road: Network.new(load(options.network, inputs.read_links), local),
@@ -73,16 +94,24 @@ fn run(options: Options, local: Zone) {
 
 // Returns the summary.
 fn print_adjustments(options: Options, take arrived: List<Passage>, tariff: Tariff) -> Text {
-  var sent = List<billed.Row>()
-  for file in options.billed { sent.append(load(file, inputs.read_billed)) }
-
+  sent = load_billed(options.billed)
+  passage_days = adjustments.local_days(arrived, tariff.road.zone)
   bill = billing.rate(arrived, tariff)
-  adjusted = adjustments.work_out(bill, sent) catch _ {
-    fail Failure.invalid_input("the billed amounts are too large to add up")
+  adjusted = adjustments.work_out(bill, passage_days, sent) catch refusal {
+    fail Failure.invalid_input(explain(refusal))
   }
 
   io.with_stdout(add => reports.write_adjustments(adjusted, add)) catch e { fail lost_output(e) }
   reports.adjustments_summary(adjusted, bill)
+}
+
+fn explain(refusal: billed.Refusal) -> Text {
+  match refusal {
+    :too_large => "the billed amounts are too large to add up"
+    :below_zero(vehicle, day) =>
+      "{vehicle} was billed less than zero for {day}, so a bill may be missing"
+    :no_traffic(day) => "{day} was billed but has no passages, so a file of them may be missing"
+  }
 }
 
 fn lost_output(e: io.Error) -> Failure { :write_failed("the output is incomplete: {e.text()}") }

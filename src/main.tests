@@ -629,6 +629,70 @@ test "a billed file that's invalid or missing prints no adjustments" with scenar
   })
 }
 
+fn doubled(first: Str, second: Str) -> CommandResult {
+  refused(1, "{first} and {second} are the same, so their rows would count twice")
+}
+
+test "a billed file that's copied or given twice is refused" with scenarios {
+  with_tool(() => {
+    write_file("copy.csv", days_sent)
+    write_file("adjusted.csv", first_round)
+    first = each("copy.csv", "sent.csv")
+    expect adjust(days_sent, [on_time], "--billed {first} --billed adjusted.csv")
+      == doubled(first, "sent.csv")
+  })
+}
+
+test "billed files may be the same if all their rows are 0.00, or if a byte differs"
+    with scenarios {
+  with_tool(() => {
+    header = "vehicle,day,charged\n"
+    nothing = adjusted([], "0.00 debited, 0.00 credited, 0.00 held, 0 gaps")
+    expect adjust(header + each("", "CAR,2027-01-04,0.00\n"), [""], "--billed sent.csv") == nothing
+    expect adjust("{header}CAR,2027-01-04,1\nCAR,2027-01-04,-1\n", [""], "--billed sent.csv")
+      == doubled("sent.csv", "sent.csv")
+
+    half = "{header}CAR,2027-01-04,0.20\n"
+    write_file("other.csv", each("{half}\n", "\u{feff}{half}"))
+    expect adjust(
+      half,
+      ["CAR,C,2027-01-04T08:00:00Z\nCAR,D,2027-01-04T08:03:00Z"],
+      "--billed other.csv",
+    ) == nothing
+  })
+}
+
+test "a credit without the bill that it corrects is refused" with scenarios {
+  with_tool(() => {
+    expect adjust(first_round, [on_time, came_late])
+      == refused(1, "CAR4 was billed less than zero for 2027-01-04, so a bill may be missing")
+  })
+}
+
+test "a day that was billed is refused if none of its passages were given" with scenarios {
+  with_tool(() => {
+    // These are on Monday in UTC, but not by the road's clocks.
+    tuesday = "CAR1,A,2027-01-05T00:10:00+01:00\nCAR1,B,2027-01-05T00:13:00+01:00"
+    expect adjust("{days_sent}CAR1,2027-01-05,8.00,0,0,2.00,0.00,2.00\n", [tuesday])
+      == refused(1, "2027-01-04 was billed but has no passages, so a file of them may be missing")
+  })
+}
+
+test "any passage or item shows that its day was given" with scenarios {
+  with_tool(() => {
+    // The 5th has only the end of a link, only a reread, or only an inferred link.
+    seen = each(
+      "CAR,C,2027-01-04T23:59:00Z\nCAR,D,2027-01-05T00:02:00Z",
+      "CAR,C,2027-01-04T23:59:59Z\nCAR,C,2027-01-05T00:00:00Z",
+      "CAR,A,2027-01-04T23:59:00Z\nCAR,C,2027-01-06T00:00:00Z",
+    )
+
+    result = adjust("vehicle,day,charged\nVAN,2027-01-05,1\n", [seen], "--pause 48h", "UTC")
+    expect result.exit_code == 0
+      and result.stdout.ends_with("VAN,2027-01-05,1.00,0.00,credit,-1.00\n")
+  })
+}
+
 test "the adjustments report and its options need each other" with scenarios {
   with_tool(() => {
     write_file("sent.csv", days_sent)
