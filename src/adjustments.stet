@@ -8,11 +8,16 @@ import ./money { Money }
 import ./passages { Passage }
 import ./totals
 
-pub type Status = debit | credit
+pub type MinDebit = Money where it >= 0, "can't be negative"
+
+// A debit that's `held` is too small to collect yet.
+pub type Status = debit | credit | held
 
 pub data Adjustment { billed: Money, due: Money, status: Status }
 
-pub fn Adjustment.charged(self) -> Money { @due - @billed }
+pub fn Adjustment.charged(self) -> Money {
+  if @status is :held { 0 } else { @due - @billed }
+}
 
 // Each vehicle's days on which billed and due differ, in the order of the days report.
 pub type Adjustments = Map<Text, Map<Date, Adjustment>>
@@ -24,14 +29,19 @@ pub fn local_days(arrived: [Passage], local: Zone) -> Set<Date> {
 }
 
 // `passage_days` are the local days of the passages that the bill was made from.
-pub fn work_out(bill: Bill, passage_days: Set<Date>, sent: [billed.Row]) -> Adjustments {
+pub fn work_out(
+  bill: Bill,
+  passage_days: Set<Date>,
+  sent: [billed.Row],
+  min_debit: MinDebit,
+) -> Adjustments {
   sums = billed.add_up(sent)
   billed.check(sums, passage_days.union(item_days(bill)))
 
   var adjustments = Adjustments()
   for vehicle in vehicles_of(bill, sums) {
     days = differences(bill.get(vehicle) else [], sums.get(vehicle) else Map())
-    if not days.is_empty() { adjustments[vehicle] = days }
+    if not days.is_empty() { adjustments[vehicle] = with_holds(days, min_debit) }
   }
 
   adjustments
@@ -64,6 +74,17 @@ fn differences(items: [Item], billed_by_day: Map<Date, Money>) -> Map<Date, Adju
     if due != sum {
       days[day] = Adjustment { billed: sum, due, status: if due > sum { :debit } else { :credit } }
     }
+  }
+
+  days
+}
+
+// Holds all of one vehicle's debits, or none of them.
+fn with_holds(take days: Map<Date, Adjustment>, min_debit: MinDebit) -> Map<Date, Adjustment> {
+  is_too_small = days.all((_, adjustment) => adjustment.status is :debit)
+    and days.values().sum(adjustment => adjustment.charged()) < min_debit
+  if is_too_small {
+    for _, edit adjustment in days { adjustment.status = :held }
   }
 
   days

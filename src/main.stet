@@ -24,12 +24,19 @@ data Options {
   reread_window: Span = 1m,  // a gantry's readings of a vehicle count once if they're this close
   // for adjustments: a report that was sent, with the columns vehicle, day and charged
   billed: List<cli.File>,
+  // for adjustments: hold a vehicle's debits if they add up to less than this, 0.00 by default
+  min_debit: adjustments.MinDebit?,
 }
   where report is not :adjustments or billed.size > 0, "--report adjustments needs --billed",
-    report is :adjustments or billed.is_empty(), "--billed is only for --report adjustments"
+    report is :adjustments or billed.is_empty(), "--billed is only for --report adjustments",
+    report is :adjustments or min_debit is none, "--min-debit is only for --report adjustments"
 
 Options is cli.Cli {
-  passages as "PASSAGES", zone as "--zone NAME", report as "--report", billed as "--billed PATH"
+  passages as "PASSAGES",
+  zone as "--zone NAME",
+  report as "--report",
+  billed as "--billed PATH",
+  min_debit as "--min-debit AMOUNT"
 }
 
 type Files = List<cli.File> where it.size > 0
@@ -97,7 +104,12 @@ fn print_adjustments(options: Options, take arrived: List<Passage>, tariff: Tari
   sent = load_billed(options.billed)
   passage_days = adjustments.local_days(arrived, tariff.road.zone)
   bill = billing.rate(arrived, tariff)
-  adjusted = adjustments.work_out(bill, passage_days, sent) catch refusal {
+  adjusted = adjustments.work_out(
+    bill,
+    passage_days,
+    sent,
+    options.min_debit else 0,
+  ) catch refusal {
     fail Failure.invalid_input(explain(refusal))
   }
 

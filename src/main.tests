@@ -697,10 +697,60 @@ test "the adjustments report and its options need each other" with scenarios {
   with_tool(() => {
     write_file("sent.csv", days_sent)
     other = each("", "--report items", "--report trips", "--report days", "--report review")
-    options = each("--report adjustments", "{other} --billed sent.csv")
+    options = each("--report adjustments", "{other} --billed sent.csv", "{other} --min-debit 0.00")
     result = run_on_detour(options, [on_time])
     expect result.exit_code == 2
       and result.stdout == ""
       and result.stderr.contains("--report adjustments")
+  })
+}
+
+test "a vehicle's debits are held if it has no credit, and they add up to too little"
+    with scenarios {
+  with_tool(() => {
+    night = "CAR1,A,2027-01-04T23:57:00+01:00\nCAR1,C,2027-01-05T00:04:00+01:00"
+    late = """
+      CAR1,X,2027-01-05T00:01:00+01:00
+      CAR2,C,2027-01-04T10:00:00+01:00
+      CAR2,D,2027-01-04T10:03:00+01:00
+      CAR2,C,2027-01-05T10:00:00+01:00
+      CAR2,D,2027-01-05T10:03:00+01:00
+      CAR3,A,2027-01-05T10:00:00+01:00
+      CAR3,X,2027-01-05T10:03:00+01:00
+      """
+
+    sent = run_on_detour("--report days", [night]).stdout
+    result = adjust(sent, [night, late], "--min-debit 0.80")
+    expect result == adjusted(
+      [
+        "CAR1,2027-01-04,1.00,0.50,credit,-0.50",
+        "CAR1,2027-01-05,0.00,0.50,debit,0.50",
+        "CAR2,2027-01-04,0.00,0.40,debit,0.40",
+        "CAR2,2027-01-05,0.00,0.40,debit,0.40",
+        "CAR3,2027-01-05,0.00,0.50,held,0.00",
+      ],
+      "1.30 debited, 0.50 credited, 0.50 held, 0 gaps",
+    )
+
+    // What was held comes up again, and is charged once there's enough.
+    write_file("adjusted.csv", result.stdout)
+    options = "--min-debit 0.80 --billed adjusted.csv"
+    expect adjust(sent, [night, late], options) == adjusted(
+      ["CAR3,2027-01-05,0.00,0.50,held,0.00"],
+      "0.00 debited, 0.00 credited, 0.50 held, 0 gaps",
+    )
+    expect adjust(sent, [night, late, "CAR3,C,2027-01-05T10:06:00+01:00"], options) == adjusted(
+      ["CAR3,2027-01-05,0.00,1.00,debit,1.00"],
+      "1.00 debited, 0.00 credited, 0.00 held, 0 gaps",
+    )
+  })
+}
+
+test "a bad value for an option of adjustments exits with 2" with scenarios {
+  with_tool(() => {
+    (option, value) =
+      each(("--min-debit", "-0.01"), ("--min-debit", "0.005"), ("--min-debit", "few"))
+    result = adjust(days_sent, [on_time], "{option}{each(" ", "=")}{value}")
+    expect result.exit_code == 2 and result.stdout == "" and result.stderr.contains(option)
   })
 }

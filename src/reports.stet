@@ -76,7 +76,8 @@ pub fn adjustments_summary(adjusted: Adjustments, bill: Bill) -> Text {
   }
 
   (debited, credited) = (total_of(adjusted, :debit), total_of(adjusted, :credit))
-  "{debited} debited, {credited} credited, 0.00 held, {for_review(review_gaps)}"
+  held = total_of(adjusted, :held)
+  "{debited} debited, {credited} credited, {held} held, {for_review(review_gaps)}"
 }
 
 // How far billed is from due, over all the adjustments that have this status.
