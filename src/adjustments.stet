@@ -10,6 +10,9 @@ import ./totals
 
 pub type MinDebit = Money where it >= 0, "can't be negative"
 
+// Days before `since` are left alone.
+pub data Terms { since: Date, min_debit: MinDebit }
+
 // A debit that's `held` is too small to collect yet.
 pub type Status = debit | credit | held
 
@@ -33,15 +36,15 @@ pub fn work_out(
   bill: Bill,
   passage_days: Set<Date>,
   sent: [billed.Row],
-  min_debit: MinDebit,
+  terms: Terms,
 ) -> Adjustments {
-  sums = billed.add_up(sent)
+  sums = billed.add_up(sent, terms.since)
   billed.check(sums, passage_days.union(item_days(bill)))
 
   var adjustments = Adjustments()
   for vehicle in vehicles_of(bill, sums) {
-    days = differences(bill.get(vehicle) else [], sums.get(vehicle) else Map())
-    if not days.is_empty() { adjustments[vehicle] = with_holds(days, min_debit) }
+    days = differences(bill.get(vehicle) else [], sums.get(vehicle) else Map(), terms.since)
+    if not days.is_empty() { adjustments[vehicle] = with_holds(days, terms.min_debit) }
   }
 
   adjustments
@@ -64,14 +67,18 @@ fn vehicles_of(bill: Bill, sums: Billed) -> List<Text> {
 }
 
 // Compares one vehicle's items with what it was billed.
-fn differences(items: [Item], billed_by_day: Map<Date, Money>) -> Map<Date, Adjustment> {
+fn differences(
+  items: [Item],
+  billed_by_day: Map<Date, Money>,
+  since: Date,
+) -> Map<Date, Adjustment> {
   rated = totals.by(items, item => item.day)
   only_billed = billed_by_day.keys().filter(day => not rated.has(day)).sorted()
 
   var days = Map<Date, Adjustment>()
   for day in merged(rated.keys(), only_billed) {
     (sum, due) = (billed_by_day.get(day) else 0, rated.get(day)?.charged else 0)
-    if due != sum {
+    if day >= since and due != sum {
       days[day] = Adjustment { billed: sum, due, status: if due > sum { :debit } else { :credit } }
     }
   }

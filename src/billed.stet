@@ -13,14 +13,16 @@ pub type Refusal =
   | below_zero(Text, Date)  // this vehicle was refunded more than it was charged
   | no_traffic(Date)        // somebody was billed for this day, but none of its passages were given
 
-pub fn add_up(rows: [Row]) -> Billed {
+// Days before `since` are left out.
+pub fn add_up(rows: [Row], since: Date) -> Billed {
   // With charges and refunds taken apart, no sum of any of the rows can overflow, in any order.
-  charges = rows.sum(row => i128(max(row.charged.units, 0)))
-  refunds = rows.sum(row => i128(min(row.charged.units, 0)))
+  charges = rows.sum(row => if row.day < since { 0 } else { i128(max(row.charged.units, 0)) })
+  refunds = rows.sum(row => if row.day < since { 0 } else { i128(min(row.charged.units, 0)) })
   if max(charges, -refunds) > Int.max_value() { fail Refusal.too_large }
 
   var billed = Billed()
   for row in rows {
+    if row.day < since { continue }
     billed.get_or_insert(row.vehicle, Map()).get_or_insert(row.day, 0) += row.charged
   }
 

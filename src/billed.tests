@@ -1,7 +1,9 @@
 import ./helpers { billed_rows, date }
 
+fn sums_of(rows: Str, since: Str = "01") -> Billed { add_up(billed_rows(rows), date(since)) }
+
 test "a vehicle's rows for a day are added up, and equal rows each count" {
-  sums = add_up(billed_rows("CAR 04 5, VAN 04 1, CAR 05 2, CAR 04 5, CAR 04 -1.50"))
+  sums = sums_of("CAR 04 5, VAN 04 1, CAR 05 2, CAR 04 5, CAR 04 -1.50")
   expect sums.keys() == ["CAR", "VAN"]
   expect sums["CAR"].map((day, sum) => "{day} {sum}") == ["2027-01-04 8.50", "2027-01-05 2.00"]
   expect sums["VAN"][date("04")] == 1
@@ -9,17 +11,22 @@ test "a vehicle's rows for a day are added up, and equal rows each count" {
 
 test "rows that are too large to add up are refused, in any order" {
   most = "92233720368547758.07"
-  expect add_up(billed_rows("CAR 04 {most}, CAR 04 -{most}"))["CAR"][date("04")] == 0
+  expect sums_of("CAR 04 {most}, CAR 04 -{most}")["CAR"][date("04")] == 0
   rows = each(
     "CAR 04 {most}, CAR 04 0.01, CAR 04 -1",
     "CAR 04 -1, CAR 04 {most}, CAR 04 0.01",
     "CAR 04 {most}, VAN 05 0.01",
     "CAR 04 -{most}, CAR 04 -1",
   )
-  expect add_up(billed_rows(rows)) fails :too_large
+  expect sums_of(rows) fails :too_large
 }
 
-fn check_on_the_4th(rows: Str) { check(add_up(billed_rows(rows)), Set.of([date("04")])) }
+test "rows before the first day are left out, however large" {
+  sums = sums_of("VAN 03 92233720368547758.07, CAR 03 -1, CAR 04 1", since: "04")
+  expect sums.keys() == ["CAR"] and sums["CAR"].keys() == [date("04")]
+}
+
+fn check_on_the_4th(rows: Str) { check(sums_of(rows), Set.of([date("04")])) }
 
 test "a day's sum decides whether it's refused, and not its rows" {
   check_on_the_4th("CAR 04 -1, CAR 04 1, VAN 04 0.01, CAR 05 2, CAR 05 -2, VAN 06 0")

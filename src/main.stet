@@ -2,6 +2,7 @@
 import cli
 import io
 import system
+import time { Date }
 import tzdata
 import zone { Zone }
 import ./adjustments
@@ -24,11 +25,13 @@ data Options {
   reread_window: Span = 1m,  // a gantry's readings of a vehicle count once if they're this close
   // for adjustments: a report that was sent, with the columns vehicle, day and charged
   billed: List<cli.File>,
+  since: Date?,  // for adjustments: leave the days before this one alone
   // for adjustments: hold a vehicle's debits if they add up to less than this, 0.00 by default
   min_debit: adjustments.MinDebit?,
 }
   where report is not :adjustments or billed.size > 0, "--report adjustments needs --billed",
     report is :adjustments or billed.is_empty(), "--billed is only for --report adjustments",
+    report is :adjustments or since is none, "--since is only for --report adjustments",
     report is :adjustments or min_debit is none, "--min-debit is only for --report adjustments"
 
 Options is cli.Cli {
@@ -36,11 +39,14 @@ Options is cli.Cli {
   zone as "--zone NAME",
   report as "--report",
   billed as "--billed PATH",
+  since as "--since DAY",
   min_debit as "--min-debit AMOUNT"
 }
 
 type Files = List<cli.File> where it.size > 0
 type Span = Duration where it >= 0s, "can't be negative"
+
+const first_day = Date { year: 0, month: 1, day: 1 }  // No date is earlier.
 
 // The ways that a run can fail. Each one holds the message for the user.
 type Failure = invalid_input(Text) | read_failed(Text) | write_failed(Text)
@@ -54,11 +60,11 @@ fn load<T: Owned>(file: cli.File, parse: fn(Str) -> T fails inputs.Invalid) -> T
 }
 
 // Equal rows each count, so a file that's given twice would be refunded in full.
-fn load_billed(files: [cli.File]) -> List<billed.Row> {
+fn load_billed(files: [cli.File], since: Date) -> List<billed.Row> {
   var sent = List<billed.Row>(), name_by_contents = Map<Text, Text>()
   for file in files {
     (contents, rows) = load(file, text => (copy text, inputs.read_billed(text)))
-    if rows.any(row => row.charged != 0) {
+    if rows.any(row => row.day >= since and row.charged != 0) {
       if name_by_contents.get(contents) is some(first) {
         fail Failure.invalid_input(
           "{first} and {file.text()} are the same, so their rows would count twice"
@@ -101,20 +107,20 @@ fn run(options: Options, local: Zone) {
 
 // Returns the summary.
 fn print_adjustments(options: Options, take arrived: List<Passage>, tariff: Tariff) -> Text {
-  sent = load_billed(options.billed)
+  terms = adjustments.Terms {
+    since: options.since else first_day,
+    min_debit: options.min_debit else 0,
+  }
+
+  sent = load_billed(options.billed, terms.since)
   passage_days = adjustments.local_days(arrived, tariff.road.zone)
   bill = billing.rate(arrived, tariff)
-  adjusted = adjustments.work_out(
-    bill,
-    passage_days,
-    sent,
-    options.min_debit else 0,
-  ) catch refusal {
+  adjusted = adjustments.work_out(bill, passage_days, sent, terms) catch refusal {
     fail Failure.invalid_input(explain(refusal))
   }
 
   io.with_stdout(add => reports.write_adjustments(adjusted, add)) catch e { fail lost_output(e) }
-  reports.adjustments_summary(adjusted, bill)
+  reports.adjustments_summary(adjusted, bill, terms.since)
 }
 
 fn explain(refusal: billed.Refusal) -> Text {

@@ -697,7 +697,12 @@ test "the adjustments report and its options need each other" with scenarios {
   with_tool(() => {
     write_file("sent.csv", days_sent)
     other = each("", "--report items", "--report trips", "--report days", "--report review")
-    options = each("--report adjustments", "{other} --billed sent.csv", "{other} --min-debit 0.00")
+    options = each(
+      "--report adjustments",
+      "{other} --billed sent.csv",
+      "{other} --min-debit 0.00",
+      "{other} --since 2027-01-04",
+    )
     result = run_on_detour(options, [on_time])
     expect result.exit_code == 2
       and result.stdout == ""
@@ -746,10 +751,55 @@ test "a vehicle's debits are held if it has no credit, and they add up to too li
   })
 }
 
+test "days before --since are rated, but aren't compared, refused or counted" with scenarios {
+  with_tool(() => {
+    seen = """
+      CAR1,A,2027-01-04T23:59:00+01:00
+      CAR1,C,2027-01-05T00:06:00+01:00
+      CAR2,C,2027-01-04T10:00:00+01:00
+      CAR2,D,2027-01-04T10:03:00+01:00
+      CAR2,C,2027-01-05T10:00:00+01:00
+      CAR2,D,2027-01-05T10:03:00+01:00
+      CAR3,A,2027-01-04T12:00:00+01:00
+      CAR3,B,2027-01-04T12:01:00+01:00
+      CAR4,A,2027-01-05T12:00:00+01:00
+      CAR4,B,2027-01-05T12:03:00+01:00
+      """
+
+    sent =
+      "vehicle,day,charged\nCAR1,2027-01-02,4.00\nCAR2,2027-01-03,-1.00\nCAR4,2027-01-05,1.25\n"
+    expect adjust(sent, [seen], "--since 2027-01-05 --min-debit 0.60") == adjusted(
+      [
+        "CAR1,2027-01-05,0.00,0.50,held,0.00",
+        "CAR2,2027-01-05,0.00,0.40,held,0.00",
+        "CAR4,2027-01-05,1.25,2.00,debit,0.75",
+      ],
+      "0.75 debited, 0.00 credited, 0.90 held, 0 gaps",
+    )
+  })
+}
+
+test "billed rows before --since may be doubled, but have to be valid" with scenarios {
+  with_tool(() => {
+    expect adjust(days_sent, [on_time], "--billed sent.csv --since 2027-01-05")
+      == adjusted([], "0.00 debited, 0.00 credited, 0.00 held, 0 gaps")
+    expect adjust(days_sent, [on_time], "--billed sent.csv --since 2027-01-04")
+      == doubled("sent.csv", "sent.csv")
+    expect adjust("vehicle,day,charged\nCAR1,2027-01-04,6.005\n", [on_time], "--since 2027-01-05")
+      == refused(1, "sent.csv:2: charged has to be an amount in whole cents, as in 8.00 or -1.50")
+  })
+}
+
 test "a bad value for an option of adjustments exits with 2" with scenarios {
   with_tool(() => {
-    (option, value) =
-      each(("--min-debit", "-0.01"), ("--min-debit", "0.005"), ("--min-debit", "few"))
+    (option, value) = each(
+      ("--min-debit", "-0.01"),
+      ("--min-debit", "0.005"),
+      ("--min-debit", "few"),
+      ("--since", "2027-02-30"),
+      ("--since", "2027-1-4"),
+      ("--since", "monday"),
+    )
     result = adjust(days_sent, [on_time], "{option}{each(" ", "=")}{value}")
     expect result.exit_code == 2 and result.stdout == "" and result.stderr.contains(option)
   })

@@ -1,6 +1,7 @@
 // Writes a bill, or its adjustments, as CSV.
 import csv
 import io
+import time { Date }
 import zone { Zone }
 import ./adjustments { Adjustments, Status }
 import ./billing { Bill, Tariff }
@@ -69,10 +70,10 @@ fn line_with_amount(cells: [Text], amount: Money) -> Text {
   "{line.trim_suffix("\n")},{quote}{amount}{quote}\n"
 }
 
-pub fn adjustments_summary(adjusted: Adjustments, bill: Bill) -> Text {
+pub fn adjustments_summary(adjusted: Adjustments, bill: Bill, since: Date) -> Text {
   var review_gaps = 0
   for _, items in bill {
-    review_gaps += items.count(item => item.stretch.kind is :review(_))
+    review_gaps += items.count(item => item.day >= since and item.stretch.kind is :review(_))
   }
 
   (debited, credited) = (total_of(adjusted, :debit), total_of(adjusted, :credit))
