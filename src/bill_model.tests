@@ -306,3 +306,112 @@ fn amounts(lines: [Line]) -> Text {
   (price, charged) = (lines.sum(line => line.price), lines.sum(line => line.charged))
   [price, price - charged, charged].map(amount_text).join(",")
 }
+
+// A row of a bill that was sent, in cents.
+data Charge { vehicle: Text, day: Text, cents: Int }
+
+// What's given with `--report adjustments`. `since` is empty if every day is compared.
+pub data Round { sent: List<Charge>, since: Text, min_debit: Int }
+
+// The items of an earlier run that lacked some sightings, and now and then a stray row.
+pub fn Traffic.random_round(self, edit rng: Rng) -> Round {
+  early = Traffic { ..self, seen: @seen.filter(_ => rng.below(5) > 0) }
+  var sent =
+    early.bill().map(line => Charge { vehicle: line.vehicle, day: line.day, cents: line.charged })
+
+  // The first of these is long before any traffic.
+  days = [-20_000, 0, 0, 50, 50].map(tick => @on_the_clock("%F", tick))
+  for _ in 0..rng.below(3) {
+    vehicle = ["BUS", "CAR", "CAR1", "VAN"][rng.below(4)]
+    sent.push(Charge { vehicle, day: days[rng.below(days.size)], cents: 10 * rng.below(8) - 10 })
+  }
+
+  rng.shuffle(edit sent)
+  since = if rng.below(2) == 0 { "" } else { days[rng.below(days.size)] }
+  Round { sent, since, min_debit: 10 * rng.below(8) }
+}
+
+pub fn Round.options(self) -> Text {
+  "--min-debit {amount_text(@min_debit)}" + if @since == "" { "" } else { " --since {@since}" }
+}
+
+pub fn Round.billed_file(self) -> Text {
+  file("vehicle,day,charged", @sent.map(row => "{row.vehicle},{row.day},{signed_text(row.cents)}"))
+}
+
+fn signed_text(cents: Int) -> Text {
+  (if cents < 0 { "-" } else { "" }) + amount_text(cents.abs())
+}
+
+data Compared { vehicle: Text, day: Text, billed: Int, due: Int }
+
+// Every vehicle and day that's compared, in the days report's order.
+fn compare(bill: [Line], round: Round) -> List<Compared> {
+  var compared = List<Compared>()
+  for vehicle in Set.of(bill.map(line => line.vehicle) + round.sent.map(row => row.vehicle))
+      .keys()
+      .sorted() {
+    (lines, rows) = (
+      bill.filter(line => line.vehicle == vehicle),
+      round.sent.filter(row => row.vehicle == vehicle),
+    )
+    var days = Set.of(lines.map(line => line.day)).keys()
+    for row in rows {
+      if not days.has(row.day) {
+        days.insert(days.find_where(day => day > row.day) else days.size, row.day)
+      }
+    }
+
+    for day in days.filter(day => day >= round.since) {
+      billed = rows.filter(row => row.day == day).sum(row => row.cents)
+      due = lines.filter(line => line.day == day).sum(line => line.charged)
+      compared.push(Compared { vehicle, day, billed, due })
+    }
+  }
+
+  compared
+}
+
+// The adjustments report and its summary, or no report and why it's refused.
+pub fn Traffic.expected_adjustments(self, round: Round) -> (Text, Text) {
+  bill = @bill()
+  compared = compare(bill, round)
+  by_day = compared.sorted_by(one => one.day[..])
+  if by_day.first_where(one => one.billed < 0) is some(one) {
+    return (
+      "",
+      "gantry: {one.vehicle} was billed less than zero for {one.day}, so a bill may be missing\n",
+    )
+  }
+
+  given = bill.map(line => line.day) + @seen.map(sighting => @on_the_clock("%F", sighting.tick))
+  if by_day.first_where(one => one.billed > 0 and not given.has(one.day)) is some(one) {
+    return (
+      "",
+      "gantry: {one.day} was billed but has no passages, so a file of them may be missing\n",
+    )
+  }
+
+  var lines = List<Text>(), sums = Map<Text, Int>()
+  for one in compared.filter(one => one.billed != one.due) {
+    own = compared
+      .filter(other => other.vehicle == one.vehicle)
+      .map(other => other.due - other.billed)
+    is_held = own.all(cents => cents >= 0) and own.sum() < round.min_debit
+    status = if is_held { "held" } else if one.due > one.billed { "debit" } else { "credit" }
+    charged = signed_text(if is_held { 0 } else { one.due - one.billed })
+    lines.push(
+      "{one.vehicle},{one.day},{amount_text(one.billed)},{amount_text(one.due)},{status},{charged}"
+    )
+    sums.get_or_insert(status, 0) += (one.due - one.billed).abs()
+  }
+
+  [debited, credited, held] =
+    ["debit", "credit", "held"].map(status => amount_text(sums.get(status) else 0)) else never
+  gaps =
+    bill.count(line => line.kind == "review" and line.day >= round.since).with_noun("gap", "gaps")
+  (
+    file("vehicle,day,billed,due,status,charged", lines),
+    "gantry: {debited} debited, {credited} credited, {held} held, {gaps} for review\n",
+  )
+}
