@@ -1,4 +1,6 @@
 // Sets what's due beside what was already billed, to find what's left to charge or refund.
+part adjustment_rules
+
 import time { Date }
 import zone { Zone }
 import ./billed { Billed }
@@ -19,6 +21,8 @@ pub type Status = debit | credit | held
 pub data Adjustment { billed: Money, due: Money, status: Status }
 
 pub fn Adjustment.charged(self) -> Money {
+  claim result.units == if @status is :held { 0 } else { @due.units - @billed.units }
+
   if @status is :held { 0 } else { @due - @billed }
 }
 
@@ -26,6 +30,10 @@ pub fn Adjustment.charged(self) -> Money {
 pub type Adjustments = Map<Text, Map<Date, Adjustment>>
 
 pub fn local_days(arrived: [Passage], local: Zone) -> Set<Date> {
+  claim every day: Date {
+    result.has(day) == any passage in arrived { local.to_local(passage.time).date == day }
+  }
+
   var days = Set<Date>()
   for passage in arrived { _ = days.add(local.to_local(passage.time).date) }
   days
@@ -38,11 +46,59 @@ pub fn work_out(
   sent: [billed.Row],
   terms: Terms,
 ) -> Adjustments {
+  claim if succeeds { lists_the_differences(result, bill, sent, terms.since) }
+  claim if succeeds {
+    every _, days in result { has_right_statuses(days, terms.min_debit) }
+  }
+
+  claim if succeeds { settles(result, bill, sent, terms.since) }
+
+  // It's refused just when a file seems to be missing, unless the amounts are too large.
+  claim if succeeds { seems_complete(bill, passage_days, sent, terms.since) }
+  claim if fails :below_zero(vehicle, day) {
+    day >= terms.since and billed.billed_on(sent, vehicle, day) < 0
+  }
+
+  claim if fails :no_traffic(day) {
+    day >= terms.since
+      and not passage_days.has(day)
+      and not has_item_on(bill, day)
+      and any vehicle: Text { billed.billed_on(sent, vehicle, day) > 0 }
+  }
+
   sums = billed.add_up(sent, terms.since)
   billed.check(sums, passage_days.union(item_days(bill)))
+  compare(bill, sums, terms)
+}
 
+fn compare(bill: Bill, sums: Billed, terms: Terms) -> Adjustments {
+  claim every vehicle: Text, day: Date {
+    shows(
+      row_on(result, vehicle, day),
+      day >= terms.since,
+      billed.sum_on(sums, vehicle, day),
+      due_on(bill, vehicle, day),
+    )
+  }
+
+  claim every _, days in result { has_right_statuses(days, terms.min_debit) }
+
+  vehicles = vehicles_of(bill, sums)
   var adjustments = Adjustments()
-  for vehicle in vehicles_of(bill, sums) {
+  for at, vehicle in vehicles {
+    invariant every _, days in adjustments { has_right_statuses(days, terms.min_debit) }
+    invariant every done, _ in adjustments { vehicles[..at].has(done) }
+    invariant every done: Text, day: Date {
+      if vehicles[..at].has(done) {
+        shows(
+          row_on(adjustments, done, day),
+          day >= terms.since,
+          billed.sum_on(sums, done, day),
+          due_on(bill, done, day),
+        )
+      }
+    }
+
     days = differences(bill.get(vehicle) else [], sums.get(vehicle) else Map(), terms.since)
     if not days.is_empty() { adjustments[vehicle] = with_holds(days, terms.min_debit) }
   }
@@ -51,15 +107,26 @@ pub fn work_out(
 }
 
 fn item_days(bill: Bill) -> Set<Date> {
+  claim every day: Date { result.has(day) == has_item_on(bill, day) }
+
   var days = Set<Date>()
   for _, items in bill {
-    for item in items { _ = days.add(item.day) }
+    invariant every day in days { has_item_on(bill, day) }
+    invariant every vehicle, own in bill {
+      _rest.has(vehicle) or every item in own { days.has(item.day) }
+    }
+
+    days.extend(items.map(item => item.day))
   }
 
   days
 }
 
 fn vehicles_of(bill: Bill, sums: Billed) -> List<Text> {
+  claim every vehicle: Text {
+    result.has(vehicle) == (bill.has(vehicle) or sums.has(vehicle))
+  }
+
   var vehicles = bill.keys() + sums.keys()
   vehicles.sort()
   vehicles.dedup()
@@ -72,12 +139,39 @@ fn differences(
   billed_by_day: Map<Date, Money>,
   since: Date,
 ) -> Map<Date, Adjustment> {
+  claim every day: Date {
+    result.has(day)
+      == (day >= since and billed.units_on(billed_by_day, day) != caps.charged_on(items, day))
+  }
+
+  claim every day, adjustment in result {
+    adjustment.billed.units == billed.units_on(billed_by_day, day)
+      and adjustment.due.units == caps.charged_on(items, day)
+      and adjustment.status == if adjustment.due > adjustment.billed { :debit } else { :credit }
+  }
+
   rated = totals.by(items, item => item.day)
   only_billed = billed_by_day.keys().filter(day => not rated.has(day)).sorted()
+  candidates = merged(rated.keys(), only_billed)
 
   var days = Map<Date, Adjustment>()
-  for day in merged(rated.keys(), only_billed) {
+  for at, day in candidates {
+    invariant every done, adjustment in days {
+      done >= since
+        and adjustment.billed != adjustment.due
+        and adjustment.billed.units == billed.units_on(billed_by_day, done)
+        and adjustment.due.units == caps.charged_on(items, done)
+        and adjustment.status == if adjustment.due > adjustment.billed { :debit } else { :credit }
+    }
+
+    invariant every done in candidates[..at] {
+      days.has(done)
+        or done < since
+        or billed.units_on(billed_by_day, done) == caps.charged_on(items, done)
+    }
+
     (sum, due) = (billed_by_day.get(day) else 0, rated.get(day)?.charged else 0)
+    prove due.units == caps.charged_on(items, day)
     if day >= since and due != sum {
       days[day] = Adjustment { billed: sum, due, status: if due > sum { :debit } else { :credit } }
     }
@@ -88,6 +182,14 @@ fn differences(
 
 // Holds all of one vehicle's debits, or none of them.
 fn with_holds(take days: Map<Date, Adjustment>, min_debit: MinDebit) -> Map<Date, Adjustment> {
+  proved require every _, adjustment in days {
+    adjustment.due != adjustment.billed
+      and adjustment.status == if adjustment.due > adjustment.billed { :debit } else { :credit }
+  }
+
+  claim have_same_amounts(result, old days)
+  claim has_right_statuses(result, min_debit)
+
   is_too_small = days.all((_, adjustment) => adjustment.status is :debit)
     and days.values().sum(adjustment => adjustment.charged()) < min_debit
   if is_too_small {
@@ -100,6 +202,8 @@ fn with_holds(take days: Map<Date, Adjustment>, min_debit: MinDebit) -> Map<Date
 // Puts each of the sorted `others` before the first of `days` that's later. `days` keep their
 // order, which isn't by date if the clocks went back over midnight.
 fn merged(days: [Date], others: [Date]) -> List<Date> {
+  claim every day: Date { result.has(day) == (days.has(day) or others.has(day)) }
+
   var all = List<Date>(), next = 0
   for day in days {
     while next < others.size and others[next] < day {

@@ -13,15 +13,36 @@ pub type Refusal =
   | below_zero(Text, Date)  // this vehicle was refunded more than it was charged
   | no_traffic(Date)        // somebody was billed for this day, but none of its passages were given
 
+pub spec fn billed_on(rows: [Row], vehicle: Str, day: Date) -> Int {
+  rows.sum(row => if row.vehicle == vehicle and row.day == day { row.charged.units } else { 0 })
+}
+
+pub spec fn units_on(days: Map<Date, Money>, day: Date) -> Int { (days.get(day) else 0).units }
+
+pub spec fn sum_on(billed: Billed, vehicle: Str, day: Date) -> Int {
+  if billed.get(vehicle) is some(days) { units_on(days, day) } else { 0 }
+}
+
 // Days before `since` are left out.
 pub fn add_up(rows: [Row], since: Date) -> Billed {
+  claim if succeeds {
+    every vehicle: Text, day: Date {
+      sum_on(result, vehicle, day) == if day < since { 0 } else { billed_on(rows, vehicle, day) }
+    }
+  }
+
   // With charges and refunds taken apart, no sum of any of the rows can overflow, in any order.
   charges = rows.sum(row => if row.day < since { 0 } else { i128(max(row.charged.units, 0)) })
   refunds = rows.sum(row => if row.day < since { 0 } else { i128(min(row.charged.units, 0)) })
   if max(charges, -refunds) > Int.max_value() { fail Refusal.too_large }
 
   var billed = Billed()
-  for row in rows {
+  for at, row in rows {
+    invariant every vehicle: Text, day: Date {
+      sum_on(billed, vehicle, day)
+        == if day < since { 0 } else { billed_on(rows[..at], vehicle, day) }
+    }
+
     if row.day < since { continue }
     billed.get_or_insert(row.vehicle, Map()).get_or_insert(row.day, 0) += row.charged
   }
@@ -31,6 +52,18 @@ pub fn add_up(rows: [Row], since: Date) -> Billed {
 
 // `traffic` has each day on which any vehicle has a passage or an item.
 pub fn check(billed: Billed, traffic: Set<Date>) {
+  claim never fails :too_large
+  claim if succeeds {
+    every vehicle: Text, day: Date {
+      sum_on(billed, vehicle, day) == 0 or sum_on(billed, vehicle, day) > 0 and traffic.has(day)
+    }
+  }
+
+  claim if fails :below_zero(vehicle, day) { sum_on(billed, vehicle, day) < 0 }
+  claim if fails :no_traffic(day) {
+    not traffic.has(day) and any vehicle: Text { sum_on(billed, vehicle, day) > 0 }
+  }
+
   if earliest(billed, (_, sum) => sum < 0) is some((day, vehicle)) {
     fail Refusal.below_zero(vehicle, day)
   }
@@ -42,9 +75,25 @@ pub fn check(billed: Billed, traffic: Set<Date>) {
 
 // The first day and vehicle that match, so that a refusal doesn't depend on the order of the rows.
 fn earliest(billed: Billed, matches: pure fn(Date, Money) -> Bool) -> (Date, Text)? {
+  claim (result is none) == every _, days in billed {
+    every day, sum in days { not matches(day, sum) }
+  }
+
+  claim if result is some((day, vehicle)) {
+    billed.has(vehicle) and billed[vehicle].has(day) and matches(day, billed[vehicle][day])
+  }
+
   var found = List<(Date, Text)>()
   for vehicle, days in billed {
+    invariant every one in found {
+      billed.has(one.1) and billed[one.1].has(one.0) and matches(one.0, billed[one.1][one.0])
+    }
+
     for day, sum in days {
+      invariant every one in found {
+        billed.has(one.1) and billed[one.1].has(one.0) and matches(one.0, billed[one.1][one.0])
+      }
+
       if matches(day, sum) { found.push((day, vehicle)) }
     }
   }
