@@ -73,6 +73,13 @@ pub spec fn settles(adjusted: Adjustments, bill: Bill, sent: [billed.Row], since
   }
 }
 
+pub spec fn includes(resent: [billed.Row], sent: [billed.Row], adjusted: Adjustments) -> Bool {
+  every vehicle: Text, day: Date {
+    billed.billed_on(resent, vehicle, day)
+      == billed.billed_on(sent, vehicle, day) + adjusted_on(adjusted, vehicle, day)
+  }
+}
+
 pub spec fn has_item_on(bill: Bill, day: Date) -> Bool {
   any _, items in bill {
     any item in items { item.day == day }

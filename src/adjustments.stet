@@ -1,10 +1,10 @@
 // Sets what's due beside what was already billed, to find what's left to charge or refund.
-part adjustment_rules
+part adjustment_rules, proofs/adjustments
 
 import time { Date }
 import zone { Zone }
 import ./billed { Billed }
-import ./billing { Bill }
+import ./billing { Bill, Tariff }
 import ./caps { Item }
 import ./money { Money }
 import ./passages { Passage }
@@ -53,7 +53,8 @@ pub fn work_out(
 
   claim if succeeds { settles(result, bill, sent, terms.since) }
 
-  // It's refused just when a file seems to be missing, unless the amounts are too large.
+  // It's refused just when a file seems to be missing, or the amounts are too large.
+  claim if fails :too_large { billed.is_vast(sent) }
   claim if succeeds { seems_complete(bill, passage_days, sent, terms.since) }
   claim if fails :below_zero(vehicle, day) {
     day >= terms.since and billed.billed_on(sent, vehicle, day) < 0
@@ -69,6 +70,46 @@ pub fn work_out(
   sums = billed.add_up(sent, terms.since)
   billed.check(sums, passage_days.union(item_days(bill)))
   compare(bill, sums, terms)
+}
+
+pub proof fn nobody_is_adjusted_above_the_cap(
+  arrived: List<Passage>,
+  tariff: Tariff,
+  passage_days: Set<Date>,
+  sent: [billed.Row],
+  terms: Terms,
+) {
+  claim if billing.rate(arrived, tariff) returns bill
+      and work_out(bill, passage_days, sent, terms) returns adjusted {
+    every vehicle: Text, day: Date {
+      day < terms.since
+        or billed.billed_on(sent, vehicle, day) + adjusted_on(adjusted, vehicle, day)
+          <= tariff.caps.of(vehicle).units
+    }
+  }
+}
+
+// `resent` is any rows that add up to `sent` and the first run's adjustments.
+pub proof fn running_again_charges_nothing(
+  bill: Bill,
+  passage_days: Set<Date>,
+  sent: [billed.Row],
+  resent: [billed.Row],
+  terms: Terms,
+) {
+  claim if work_out(bill, passage_days, sent, terms) returns first
+      and work_out(bill, passage_days, resent, terms) returns second
+      and includes(resent, sent, first) {
+    every vehicle: Text, day: Date { adjusted_on(second, vehicle, day) == 0 }
+  }
+
+  if work_out(bill, passage_days, sent, terms) returns first
+      and work_out(bill, passage_days, resent, terms) returns second
+      and includes(resent, sent, first) {
+    prove every vehicle: Text, day: Date { adjusted_on(second, vehicle, day) == 0 } by {
+      what_is_left_is_held(bill, sent, resent, terms, first, second, vehicle, day)
+    }
+  }
 }
 
 fn compare(bill: Bill, sums: Billed, terms: Terms) -> Adjustments {

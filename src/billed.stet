@@ -23,8 +23,14 @@ pub spec fn sum_on(billed: Billed, vehicle: Str, day: Date) -> Int {
   if billed.get(vehicle) is some(days) { units_on(days, day) } else { 0 }
 }
 
+// Even without their signs, real bills add up to far less than this.
+pub spec fn is_vast(rows: [Row]) -> Bool {
+  rows.sum(row => max(row.charged.units, -row.charged.units)) > Int.max_value()
+}
+
 // Days before `since` are left out.
 pub fn add_up(rows: [Row], since: Date) -> Billed {
+  claim if fails { fails :too_large and is_vast(rows) }
   claim if succeeds {
     every vehicle: Text, day: Date {
       sum_on(result, vehicle, day) == if day < since { 0 } else { billed_on(rows, vehicle, day) }

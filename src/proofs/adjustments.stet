@@ -1,0 +1,82 @@
+part of adjustments
+
+// A vehicle only has a row the second time if it was held the first time. Then none of its days
+// were charged, so its debits are the same, and are still too small.
+proof fn what_is_left_is_held(
+  bill: Bill,
+  sent: [billed.Row],
+  resent: [billed.Row],
+  terms: Terms,
+  first: Adjustments,
+  second: Adjustments,
+  vehicle: Text,
+  day: Date,
+) {
+  require lists_the_differences(first, bill, sent, terms.since)
+  require lists_the_differences(second, bill, resent, terms.since)
+  require every _, days in first { has_right_statuses(days, terms.min_debit) }
+  require every _, days in second { has_right_statuses(days, terms.min_debit) }
+  require includes(resent, sent, first)
+
+  claim adjusted_on(second, vehicle, day) == 0
+
+  if row_on(second, vehicle, day) is not none {
+    prove row_on(first, vehicle, day)?.status == :held
+    spec before = first[vehicle]
+    spec after = second[vehicle]
+    prove is_too_small(before, terms.min_debit)
+    prove every other: Date { adjusted_on(first, vehicle, other) == 0 }
+    prove have_same_amounts(before, after) by {
+      prove every other: Date {
+        row_on(first, vehicle, other)?.billed == row_on(second, vehicle, other)?.billed
+          and row_on(first, vehicle, other)?.due == row_on(second, vehicle, other)?.due
+      }
+    }
+
+    same_amounts_are_as_small(before, after, terms.min_debit)
+  }
+}
+
+proof fn same_amounts_are_as_small(
+  a: Map<Date, Adjustment>,
+  b: Map<Date, Adjustment>,
+  min_debit: MinDebit,
+) {
+  require have_same_amounts(a, b), is_too_small(a, min_debit)
+
+  claim is_too_small(b, min_debit)
+
+  prove every day: Date {
+    a.has(day) == b.has(day) and difference_on(a, day) == difference_on(b, day)
+  }
+
+  prove every day: Date {
+    a.keys().count_of(day) == if a.has(day) { 1 } else { 0 }
+  }
+
+  prove every day: Date {
+    b.keys().count_of(day) == if b.has(day) { 1 } else { 0 }
+  }
+
+  prove is_permutation(a.keys(), b.keys())
+
+  sum_by_keys(a)
+  sum_by_keys(b)
+  permutation_sum(a.keys(), b.keys(), day => difference_on(a, day))
+  sum_same(b.keys(), day => difference_on(a, day), day => difference_on(b, day))
+}
+
+spec fn difference_on(days: Map<Date, Adjustment>, day: Date) -> Int {
+  if days.get(day) is some(row) { row.due.units - row.billed.units } else { 0 }
+}
+
+proof fn sum_by_keys(days: Map<Date, Adjustment>) {
+  claim days.values().sum(row => row.due.units - row.billed.units)
+    == days.keys().sum(day => difference_on(days, day))
+
+  sum_same(
+    days.entry_list(),
+    entry => entry.value.due.units - entry.value.billed.units,
+    entry => difference_on(days, entry.key),
+  )
+}
