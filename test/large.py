@@ -118,3 +118,35 @@ assert add_up(trips, "charged", "vehicle", "trip") == add_up(items, "charged", "
 trip_prices = add_up(trips, "price", "vehicle", "trip")
 assert trip_prices.keys() == true_cost.keys(), "trips were split or joined"
 assert all(trip_prices[trip] <= cost for trip, cost in true_cost.items()), "a miss cost a driver extra"
+
+
+def save(path, report):
+    with open(path, "w") as file:
+        file.write(report)
+    return report
+
+
+def write_so_far(count, misread):
+    """Saves the first `count` passages, with one vehicle's under the wrong plate."""
+    so_far = [line.replace(f"{misread},", f"{misread}X,") for line in lines[:count]]
+    write("so_far.csv", "vehicle,gantry,time", so_far)
+
+
+# The first bill goes out with 3% of the passages missing, and they arrive in two rounds. That seldom
+# lowers a price, so each round also corrects a plate.
+cuts = [len(lines) * percent // 1000 for percent in (970, 985, 1000)]
+write_so_far(cuts[0], "V0")
+paid = Counter(add_up(save("sent.csv", rate("items", "so_far.csv")), "charged", "vehicle", "day"))
+options = ["--min-debit", "0.50", "--billed", "sent.csv"]
+for cut, misread in zip(cuts[1:], ["V1", "nobody"]):
+    write_so_far(cut, misread)
+    adjustments = save(f"round{cut}.csv", rate("adjustments", *options, "so_far.csv"))
+    assert all(f",{status}," in adjustments for status in ["debit", "credit", "held"])
+    paid.update(add_up(adjustments, "charged", "vehicle", "day"))
+    options += ["--billed", f"round{cut}.csv"]
+
+held = [line for line in adjustments.splitlines() if ",held," in line]
+unpaid = {day for day in paid.keys() | day_charges.keys() if paid[day] != day_charges.get(day, 0)}
+assert unpaid == {tuple(line.split(",")[:2]) for line in held}, "a day is neither settled nor held"
+assert all(paid[day] < day_charges[day] for day in unpaid), "a credit was held"
+assert rate("adjustments", *options, "sorted.csv").splitlines()[1:] == held, "a rerun charged again"

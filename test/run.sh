@@ -37,4 +37,6 @@ expect_text out usage
 if [ -e /dev/full ]; then
   ln -sf /dev/full out
   expect_exit 3 passages.csv
+  printf 'vehicle,day,charged\n' > sent.csv
+  expect_exit 3 --report adjustments --billed sent.csv passages.csv
 fi
