@@ -17,8 +17,8 @@ trips. It fills gaps with the cheapest route that fits, and applies time-of-day 
     gantry: 3 vehicles, 12.25 charged, 1 gap for review
 
 The report is CSV on standard output, and the last line above is on standard error. Nothing is kept
-between runs, so **when passages come late, run it again on all of the files**, and replace the old
-bill. A cap only covers the passages of one run.
+between runs, so **when passages come late, run it again on all of the files**. Then replace the old
+bill, or adjust it if it was already sent. A cap only covers the passages of one run.
 
 | `--report` | Has a row for each |
 |-|-|
@@ -26,10 +26,52 @@ bill. A cap only covers the passages of one run.
 | `trips` | trip |
 | `days` | vehicle and day |
 | `review` | unbilled gap, with its reason: `too_fast`, `no_route`, `same_gantry` or `unknown_gantry`, and unbilled link, with the reason `overlap` |
+| `adjustments` | vehicle and day where what was billed isn't what's due |
 
 It exits with 0 if the report was written, even with gaps for review, 1 for invalid data, 2 for a
 wrong option or an unreadable file, and 3 if output was lost. One invalid row stops the run before
 anything is printed, and the message gives its file and line.
+
+## Adjusting bills that were sent
+
+`--report adjustments` says what's left to charge or refund. Give it all of the passages, and each
+report that was sent as a `--billed`. Here Monday's bill goes out, and then two rounds of passages
+come late:
+
+    $ rate="tmp/main --network example/network.csv --caps example/caps.csv --zone Europe/Oslo"
+    $ $rate --report days example/monday.csv > sent.csv
+    gantry: 3 vehicles, 7.50 charged, 1 gap for review
+
+    $ $rate --report adjustments --billed sent.csv \
+        example/monday.csv example/late.csv | tee round1.csv
+    vehicle,day,billed,due,status,charged
+    CAR1,2027-01-04,7.50,8.00,debit,0.50
+    VAN7,2027-01-04,0.00,2.25,debit,2.25
+    VAN7,2027-01-05,0.00,2.00,debit,2.00
+    gantry: 4.75 debited, 0.00 credited, 0.00 held, 1 gap for review
+
+    $ $rate --report adjustments --billed sent.csv --billed round1.csv --min-debit 2.50 \
+        example/monday.csv example/late.csv example/later.csv
+    vehicle,day,billed,due,status,charged
+    CAR2,2027-01-04,0.00,2.00,held,0.00
+    VAN7,2027-01-04,2.25,2.00,credit,-0.25
+    VAN7,2027-01-05,2.00,3.50,debit,1.50
+    gantry: 1.50 debited, 0.25 credited, 2.00 held, 1 gap for review
+
+- `billed` is the sum of a vehicle's rows for that day in all the `--billed` files, where equal rows
+  each count. `due` is what the days report would charge, or 0.00. `charged` is due minus billed.
+- With `--min-debit AMOUNT`, if a vehicle has no credit, and its debits over all days add up to less
+  than that, each is `held`. It charges 0.00, and comes up again next time.
+- `--since DAY` leaves earlier days alone. Their passages are still rated, and their billed rows
+  have to be valid, but they aren't compared, refused or counted in the summary.
+- A billed vehicle with no passages is credited in full, as when a misread plate was corrected.
+
+So that a forgotten or doubled file doesn't refund everyone, it exits with 1 and prints no report if:
+- two billed files, or one given twice, have the same bytes and a row that isn't 0.00
+- a vehicle's billed for a day is below zero
+- a vehicle's billed for a day is above zero, but no passage or item of any vehicle is on that day
+
+This report needs `--billed`, and the other reports refuse all three options.
 
 ## The files
 
@@ -40,6 +82,7 @@ Each is CSV in UTF-8, with a header. Columns may be in any order, and others are
 | passages | `vehicle,gantry,time` | A time has an offset, as in `2027-01-04T08:00:00+01:00` or `…Z`. |
 | `--network` | `from,to,min_seconds,prices` | A row for each one-way link. `prices` is one amount, or a price from each local time, starting at midnight: `00:00=2.00 07:00=4.00 09:00=2.00`. |
 | `--caps` | `vehicle,cap` | The row for vehicle `*` is required, and covers all that have no row. |
+| `--billed` | `vehicle,day,charged` | Any saved items, days or adjustments report. A day looks like `2027-01-04`, and an amount like `8.00` or `-1.50`. |
 
 ## How it rates
 
@@ -78,8 +121,15 @@ Each is CSV in UTF-8, with a header. Columns may be in any order, and others are
   be charged, when the cap would have made it free before midnight.
 - A file needs no final line break. So one that was cut short is billed as it is, if its last row
   still makes sense, as when a cap of `20.00` became `2`.
+- The program can't tell when only some of a day's passages or bills were given. Missing passages
+  may be refunded, and a missing bill is charged again.
+- A doubled bill is only noticed by its bytes. One that's given as both its items and its days
+  report, or that was saved again by a spreadsheet, counts twice.
+- Adjustments go by the network, caps and options of this run. If those have changed since the bill
+  was sent, the difference is charged or refunded too.
 
 Everything is held in memory. 2.6 million passages on 3,600 gantries took 8 seconds and 1.2 GB.
+Adjusting them against their 3.3 million billed items took about a second and 0.3 GB more.
 The cost of the network grows with the square of its gantries, so 19,600 took 35 seconds and 9 GB
 for just one trip. A `--pause` of many hours is slow too: on those 3,600 gantries, a gap of that
 length took about 50 ms.
@@ -115,6 +165,12 @@ bill that's about to be printed. `stet prove --list-claims` has the exact words.
   reached, and none is negative or above its price.
 - **Totals.** Each trip's and each day's total is the sum of its items, to the cent, with the right
   counts of inferred links and gaps for review, where an overlap counts as a gap.
+- **Adjustments.** From `--since` on, there's one for just the vehicles and days where the billed
+  rows don't add up to what's due, and it has both amounts and the right status. Billed plus the
+  adjustment is exactly what's due, or is less and marked as held, so it's never above the cap. A run
+  whose billed rows also include those adjustments charges and credits nothing.
+- **Refused adjustments.** Unless the amounts are too large to add up, valid rows are refused just
+  when a billed is below zero, or is above zero on a day with no passage or item.
 
 These rules take each gantry's time as true, and go by the first of its rereads. See Limits above.
 
@@ -123,13 +179,16 @@ don't say that a run finishes, or how soon.
 
 **Only tested:**
 - reading the files and the options, including which spellings are one plate or gantry
-- writing the reports and the summary from the bill and its totals
+- writing the reports and the summary from the bill, its totals and its adjustments
+- that a saved report reads back as the same vehicles and amounts
+- noticing that a billed file is doubled
+- the order of the adjustments, and which day a refusal names if there are several
 - whether a gap's reason is `too_fast` or `no_route`
 - which route is chosen when several tie on both cost and arrival
 
-The tests compare all four reports with a slow model of the whole command, on small random roads,
+The tests compare all five reports with a slow model of the whole command, on small random roads,
 across midnight and clock changes. A script also audits the built program's reports against
-simulated drivers, and another does so on a road with a wrong clock.
+simulated drivers, with two rounds of late passages, and another does so on a road with a wrong clock.
 
 **Checked at run time:** that a network has no link twice, and that no fastest time is negative.
 Each inferred route is also checked to fit, though that's proved.

@@ -8,6 +8,7 @@ const network_file: [u8] = embed "../example/network.csv"
 const caps_file: [u8] = embed "../example/caps.csv"
 const monday_file: [u8] = embed "../example/monday.csv"
 const late_file: [u8] = embed "../example/late.csv"
+const later_file: [u8] = embed "../example/later.csv"
 
 const tariff = "--network network.csv --caps caps.csv --zone Europe/Oslo"
 
@@ -20,6 +21,7 @@ fn with_tool(scene: fn()) {
       ("caps.csv", caps_file),
       ("monday.csv", monday_file),
       ("late.csv", late_file),
+      ("later.csv", later_file),
     ],
     scene,
   )
@@ -499,6 +501,30 @@ fn adjusted(rows: [Str], summary_line: Str) -> CommandResult {
     stdout: "vehicle,day,billed,due,status,charged\n" + rows.map(row => "{row}\n").join(""),
     stderr: "gantry: {summary_line} for review\n",
   }
+}
+
+test "the example's two rounds of late passages, as in README.md" with scenarios {
+  with_tool(() => {
+    write_file("sent.csv", run_command("{tariff} --report days monday.csv").stdout)
+    command = "{tariff} --report adjustments --billed sent.csv monday.csv late.csv"
+    first = run_command(command)
+    expect first == adjusted(
+      [
+        "CAR1,2027-01-04,7.50,8.00,debit,0.50", "VAN7,2027-01-04,0.00,2.25,debit,2.25",
+        "VAN7,2027-01-05,0.00,2.00,debit,2.00",
+      ],
+      "4.75 debited, 0.00 credited, 0.00 held, 1 gap",
+    )
+
+    write_file("round1.csv", first.stdout)
+    expect run_command("{command} later.csv --billed round1.csv --min-debit 2.50") == adjusted(
+      [
+        "CAR2,2027-01-04,0.00,2.00,held,0.00", "VAN7,2027-01-04,2.25,2.00,credit,-0.25",
+        "VAN7,2027-01-05,2.00,3.50,debit,1.50",
+      ],
+      "1.50 debited, 0.25 credited, 2.00 held, 1 gap",
+    )
+  })
 }
 
 test "late passages are debited up to the cap, or credited" with scenarios {
