@@ -81,28 +81,29 @@ pub fn check(billed: Billed, traffic: Set<Date>) {
 
 // The first day and vehicle that match, so that a refusal doesn't depend on the order of the rows.
 fn earliest(billed: Billed, matches: pure fn(Date, Money) -> Bool) -> (Date, Text)? {
-  claim (result is none) == every _, days in billed {
-    every day, sum in days { not matches(day, sum) }
+  claim if result is none {
+    every _, days in billed {
+      every day, sum in days { not matches(day, sum) }
+    }
   }
 
   claim if result is some((day, vehicle)) {
     billed.has(vehicle) and billed[vehicle].has(day) and matches(day, billed[vehicle][day])
   }
 
-  var found = List<(Date, Text)>()
+  var first: (Date, Text)? = none
   for vehicle, days in billed {
-    invariant every one in found {
-      billed.has(one.1) and billed[one.1].has(one.0) and matches(one.0, billed[one.1][one.0])
-    }
-
-    for day, sum in days {
-      invariant every one in found {
-        billed.has(one.1) and billed[one.1].has(one.0) and matches(one.0, billed[one.1][one.0])
+    invariant if first is some((day, found)) {
+      billed.has(found) and billed[found].has(day) and matches(day, billed[found][day])
+    } else {
+      every done, own in billed {
+        _rest.has(done) or every day, sum in own { not matches(day, sum) }
       }
-
-      if matches(day, sum) { found.push((day, vehicle)) }
     }
+
+    day = days.keys().filter(day => matches(day, days[day])).min() else continue
+    first = min(first else (day, vehicle), (day, vehicle))
   }
 
-  found.min()
+  first
 }
