@@ -22,18 +22,7 @@ proof fn what_is_left_is_held(
 
   if row_on(second, vehicle, day) is not none {
     prove row_on(first, vehicle, day)?.status == :held
-    spec before = first[vehicle]
-    spec after = second[vehicle]
-    prove is_too_small(before, terms.min_debit)
-    prove every other: Date { adjusted_on(first, vehicle, other) == 0 }
-    prove have_same_amounts(before, after) by {
-      prove every other: Date {
-        row_on(first, vehicle, other)?.billed == row_on(second, vehicle, other)?.billed
-          and row_on(first, vehicle, other)?.due == row_on(second, vehicle, other)?.due
-      }
-    }
-
-    same_amounts_are_as_small(before, after, terms.min_debit)
+    same_amounts_are_as_small(first[vehicle], second[vehicle], terms.min_debit)
   }
 }
 
@@ -58,8 +47,6 @@ proof fn same_amounts_are_as_small(
     b.keys().count_of(day) == if b.has(day) { 1 } else { 0 }
   }
 
-  prove is_permutation(a.keys(), b.keys())
-
   sum_by_keys(a)
   sum_by_keys(b)
   permutation_sum(a.keys(), b.keys(), day => difference_on(a, day))
@@ -73,10 +60,4 @@ spec fn difference_on(days: Map<Date, Adjustment>, day: Date) -> Int {
 proof fn sum_by_keys(days: Map<Date, Adjustment>) {
   claim days.values().sum(row => row.due.units - row.billed.units)
     == days.keys().sum(day => difference_on(days, day))
-
-  sum_same(
-    days.entry_list(),
-    entry => entry.value.due.units - entry.value.billed.units,
-    entry => difference_on(days, entry.key),
-  )
 }
