@@ -167,8 +167,8 @@ bill that's about to be printed. `stet prove --list-claims` has the exact words.
   counts of inferred links and gaps for review, where an overlap counts as a gap.
 - **Adjustments.** From `--since` on, there's one for just the vehicles and days where the billed
   rows don't add up to what's due, and it has both amounts and the right status. Billed plus the
-  adjustment is exactly what's due, or is less and marked as held, so it's never above the cap. A run
-  whose billed rows also include those adjustments charges and credits nothing.
+  adjustment is exactly what's due, or is less and marked as held, so it's never above the cap. The
+  same run again, with those adjustments among its billed rows, charges and credits nothing.
 - **Refused adjustments.** Unless the amounts are too large to add up, valid rows are refused just
   when a billed is below zero, or is above zero on a day with no passage or item.
 
@@ -188,7 +188,8 @@ don't say that a run finishes, or how soon.
 
 The tests compare all five reports with a slow model of the whole command, on small random roads,
 across midnight and clock changes. A script also audits the built program's reports against
-simulated drivers, with two rounds of late passages, and another does so on a road with a wrong clock.
+simulated drivers, with two rounds of late passages, and another does so on a road with a wrong
+clock.
 
 **Checked at run time:** that a network has no link twice, and that no fastest time is negative.
 Each inferred route is also checked to fit, though that's proved.
