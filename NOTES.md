@@ -1,14 +1,12 @@
 # Notes
 
 ## Open questions about the spec
-1. Should two billed files with the same bytes be refused if all their rows that aren't 0.00 are
-   before `--since`? They're accepted, since those days count toward nothing.
-2. Two real rounds of adjustments can have the same bytes, as when a debit is credited and then
-   debited again. They're refused like a doubled file, so staff have to add a blank line to one.
-   Should a report carry something that tells rounds apart?
+1. Is the trip fee meant to count toward the daily cap? It does, since nobody may pay more than their
+   cap for a day. So a trip that begins after the cap is reached has a fee row that charges 0.00.
+   If staff's spreadsheet added the fee after the cap, these bills are lower than theirs.
 
 ## Rules that must always hold
-1. Nobody pays more than their cap for a day.
+1. Nobody pays more than their cap for a day, fees included.
 2. The same passages give the same bill in any order, and a repeat is charged once.
 3. The items add up to every total, to the cent.
 4. Nobody is charged for a route that they couldn't have driven in the time. If no route fits, the
@@ -27,6 +25,10 @@
 13. No adjustments are printed if a billed file is invalid or doubled, if a vehicle's billed for a
     day is below zero, or if it's above zero on a day with no passage or item of any vehicle. Days
     before `--since` only have to be valid.
+14. With a fee above 0.00, a trip has exactly one fee row if it has an observed or inferred link, and
+    otherwise none.
+15. The fee changes no trip's number, and no other item's kind, gantries, times or price.
+16. Without `--trip-fee`, or with 0.00, there are no fee rows, and no report or summary is affected.
 
 ## Other rules
 - Overlaps are decided for all links at once, from the routes as they were inferred, and before the
@@ -45,6 +47,9 @@
 - Vehicles are compared in capitals, so `ab12` and `AB12` are one vehicle. In a gantry's name,
   capitals matter. `AB12`, `AB 12` and `AB-12` are different vehicles, each with its own cap.
 - A trip with one sighting costs nothing. If its gantry is unknown, it goes to review.
+- A trip's fee is dated and placed at its first sighting, even if that's at an unknown gantry or
+  before a gap for review, and all of its links are on the next day.
+- A fee uses the cap before its trip's links do, so it can raise a later item's `cap_discount`.
 - No route is inferred past an unknown gantry: the gaps on both sides of it go to review.
 - Where there's no route between two sightings, the driving time counts as zero toward the pause.
 - Sightings at the same instant are taken in order of their gantries' names, and the gap between
@@ -61,6 +66,8 @@
   are refused.
 - A name that a spreadsheet would run as a formula is printed with a `'` before it.
 - In a billed file, a name is read as in the other files, less any `'` that a report put there.
+- Two billed files with the same bytes are accepted if their rows from `--since` on are all 0.00.
+  Otherwise they're refused, even if they're two real rounds.
 - Any passage shows that its local day was given, even a reread or one at an unknown gantry.
 - A vehicle's adjustments follow its rows in the days report, which aren't in order of date if the
   clocks went back over midnight. A day that was only billed comes before the first later day.
