@@ -1,12 +1,20 @@
 // Turns every vehicle's passages into its bill.
 import time { Date }
 import ./caps { Caps, Item }
+import ./fees
+import ./money { Price }
 import ./network { Network }
 import ./overlaps
 import ./passages { Passage }
 import ./trips { Stretch }
 
-pub data Tariff { road: Network, caps: Caps, pause: Duration, reread_window: Duration }
+pub data Tariff {
+  road: Network,
+  caps: Caps,
+  pause: Duration,
+  reread_window: Duration,
+  trip_fee: Price = 0,
+}
 
 // Each vehicle's items. Vehicles are in order of their names, and items in order of time.
 pub type Bill = Map<Text, List<Item>>
@@ -142,7 +150,10 @@ fn rate_in_order(ordered: [Passage], tariff: Tariff) -> Bill {
     vehicle = own[0].vehicle
     sightings = passages.without_rereads(own, tariff.reread_window)
     routed = trips.stretches(tariff.road, sightings, tariff.pause)
-    stretches = overlaps.send_to_review(routed)
+    reviewed = overlaps.send_to_review(routed)
+
+    // Fees go in before the cap, since nobody may pay more than that for a day.
+    stretches = fees.add(reviewed, tariff.trip_fee)
     items = caps.charge(stretches, tariff.road.zone, tariff.caps.of(vehicle))
     prove identical(stretches_of(items), stretches)
     prove is_itemized(items, vehicle, ordered, tariff)

@@ -9,6 +9,7 @@ import ./adjustments
 import ./billed
 import ./billing { Tariff }
 import ./inputs
+import ./money { Price }
 import ./network { Network }
 import ./passages { Passage }
 import ./reports { Report }
@@ -23,6 +24,7 @@ data Options {
   // a trip ends if a vehicle is unseen for longer than this, on top of its driving time
   pause: Span = 30m,
   reread_window: Span = 1m,  // a gantry's readings of a vehicle count once if they're this close
+  trip_fee: Price = 0,  // a flat fee for each trip that has a link, which counts toward the cap
   // for adjustments: a report that was sent, with the columns vehicle, day and charged
   billed: List<cli.File>,
   since: Date?,  // for adjustments: leave the days before this one alone
@@ -38,6 +40,7 @@ Options is cli.Cli {
   passages as "PASSAGES",
   zone as "--zone NAME",
   report as "--report",
+  trip_fee as "--trip-fee AMOUNT",
   billed as "--billed PATH",
   since as "--since DAY",
   min_debit as "--min-debit AMOUNT"
@@ -86,6 +89,7 @@ fn run(options: Options, local: Zone) {
     caps: load(options.caps, inputs.read_caps),
     pause: options.pause,
     reread_window: options.reread_window,
+    trip_fee: options.trip_fee,
   }
 
   var arrived = List<Passage>()

@@ -16,7 +16,7 @@ fn marked(text: Str) -> Text {
     .map(stretch => match stretch.kind {
       :review(:overlap) => "{stretch.from}{stretch.to}!"
       :review(_) => "{stretch.from}{stretch.to}?"
-      :observed(_) | :inferred(_) | :lone => "{stretch.from}{stretch.to}"
+      :observed(_) | :inferred(_) | :lone | :fee(_) => "{stretch.from}{stretch.to}"
     })
     .join(" ")
 }

@@ -118,6 +118,7 @@ fn item_row(vehicle: Str, item: Item, local: Zone) -> List<Text> {
     :inferred(_) => ("inferred", "")
     :review(why) => ("review", why.name)
     :lone => ("lone", "")
+    :fee(_) => ("fee", "")
   }
 
   row: List<Text> = [vehicle, "{item.stretch.trip}", "{item.day}"]

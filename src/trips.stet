@@ -10,21 +10,26 @@ import ./routes { Gap, Leg }
 // its trip pays for, and the rest are gaps that no route fits.
 pub type Reason = too_fast | no_route | same_gantry | unknown_gantry | overlap
 
-// Only a link has a price, so there's no way to bill a stretch that's under review.
+// Only a link or a fee has a price, so there's no way to bill a stretch that's under review.
 pub type Kind =
   | observed(Price)  // a link whose two gantries saw the vehicle, one after the other
   | inferred(Price)  // a link of the cheapest route across a gap
   | review(Reason)   // a gap that no route fits, or an overlap
   | lone             // a trip with one sighting, and so no link
+  | fee(Price)       // a trip's flat fee, which covers no road and no time
 
 // `trip` counts the vehicle's trips from 1.
 pub data Stretch { trip: Int, from: Text, entered: Moment, to: Text, exited: Moment, kind: Kind }
 
 pub fn Stretch.price(self) -> Price {
-  claim if @kind is :observed(price) | :inferred(price) { result == price } else { result == 0 }
+  claim if @kind is :observed(price) | :inferred(price) | :fee(price) {
+    result == price
+  } else {
+    result == 0
+  }
 
   match @kind {
-    :observed(price) | :inferred(price) => price
+    :observed(price) | :inferred(price) | :fee(price) => price
     :review(_) | :lone => 0
   }
 }
