@@ -6,7 +6,7 @@ import ./model { World, amount_text }
 
 data Sighting { vehicle: Text, tick: Int, gantry: Text }
 
-// Caps are in cents, and the pause and the reread window are in ticks.
+// Caps and the fee are in cents, and the pause and the reread window are in ticks.
 pub data Traffic {
   world: World,
   seen: List<Sighting>,
@@ -14,6 +14,7 @@ pub data Traffic {
   van_cap: Int,
   pause: Int,
   window: Int,
+  fee: Int,
 }
 
 const vehicles: [Str; 3] = ["CAR", "CAR2", "VAN"]
@@ -38,6 +39,7 @@ pub fn random_traffic(edit rng: Rng, world: World) -> Traffic {
     van_cap: rng.below(200),
     pause: rng.below(8),
     window: rng.below(3),
+    fee: if rng.below(2) == 0 { 0 } else { 1 + rng.below(40) },
   }
 }
 
@@ -45,6 +47,7 @@ pub fn Traffic.options(self) -> Text {
   clocks = @world.clocks
   (pause, window) = (@pause * clocks.tick_seconds, @window * clocks.tick_seconds)
   "--zone {clocks.zone} --pause {pause}s --reread-window {window}s"
+    + " --trip-fee {amount_text(@fee)}"
 }
 
 pub fn Traffic.network_file(self) -> Text {
@@ -200,7 +203,25 @@ fn Traffic.trip_lines(self, trip: [Sighting]) -> List<Line> {
 
   var lines = List<Line>()
   for at in 1..trip.size { lines += @gap_lines(trip[at - 1], trip[at]) }
-  with_overlaps(lines)
+  @with_fee(trip[0], with_overlaps(lines))
+}
+
+fn Traffic.with_fee(self, first: Sighting, take lines: List<Line>) -> List<Line> {
+  if @fee == 0 or not lines.any(line => line.kind == "observed" or line.kind == "inferred") {
+    return lines
+  }
+
+  (gantry, tick) = (first.gantry, first.tick)
+  lines.insert(0, Line {
+    from: gantry,
+    entered: tick,
+    to: gantry,
+    exited: tick,
+    kind: "fee",
+    price: @fee,
+  })
+
+  lines
 }
 
 // Cuts one trip at its gaps for review, and sets each inferred link beside the other parts.

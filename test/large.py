@@ -16,6 +16,7 @@ from datetime import datetime, timezone
 VEHICLES = int(sys.argv[1]) if len(sys.argv) > 1 else 3000
 SIDE = int(sys.argv[2]) if len(sys.argv) > 2 else 20
 CAP_CENTS = 2500
+FEE_CENTS = 75
 FIRST_MIDNIGHT = 1799020800
 rng = random.Random(1)
 
@@ -118,6 +119,23 @@ assert add_up(trips, "charged", "vehicle", "trip") == add_up(items, "charged", "
 trip_prices = add_up(trips, "price", "vehicle", "trip")
 assert trip_prices.keys() == true_cost.keys(), "trips were split or joined"
 assert all(trip_prices[trip] <= cost for trip, cost in true_cost.items()), "a miss cost a driver extra"
+
+
+def without_fees(report):
+    """The items that aren't fees, less the two columns that depend on the cap."""
+    return [line.rsplit(",", 2)[0] for line in report.splitlines() if ",fee," not in line]
+
+
+fee_items, fee_days = (rate(report, "--trip-fee", amount(FEE_CENTS), "sorted.csv") for report in ["items", "days"])
+assert without_fees(fee_items) == without_fees(items), "the fee changed another item"
+lone_trips = {tuple(line.split(",")[:2]) for line in items.splitlines() if ",lone," in line}
+assert lone_trips, "some trips should have no link"
+assert add_up(fee_items, "price", "vehicle", "trip") == {
+    trip: price + (0 if trip in lone_trips else FEE_CENTS) for trip, price in trip_prices.items()
+}
+assert add_up(fee_days, "charged", "vehicle", "day") == {
+    day: min(price, CAP_CENTS) for day, price in add_up(fee_items, "price", "vehicle", "day").items()
+}
 
 
 def save(path, report):
