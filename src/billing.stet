@@ -31,11 +31,11 @@ pub spec fn is_routed(
   trips.accounts_for(tariff.road, sightings, tariff.pause, sightings.size, stretches)
 }
 
-// The items are those stretches, with their overlaps sent to review.
+// Apart from fees, the items are those stretches, with their overlaps sent to review.
 pub spec fn is_itemized(items: [Item], vehicle: Str, ordered: [Passage], tariff: Tariff) -> Bool {
   any routed: List<Stretch> {
     is_routed(routed, vehicle, ordered, tariff)
-      and overlaps.are_sent_to_review(routed, stretches_of(items))
+      and overlaps.are_sent_to_review(routed, driven(items))
   }
 }
 
@@ -71,6 +71,8 @@ pub spec fn keeps_trips_whole(
 
 pub spec fn stretches_of(items: [Item]) -> [Stretch] { items.map(item => item.stretch) }
 
+pub spec fn driven(items: [Item]) -> [Stretch] { fees.without_fees(stretches_of(items)) }
+
 pub fn rate(take arrived: List<Passage>, tariff: Tariff) -> Bill {
   // Every vehicle that was seen is billed, and no other.
   claim every passage in old arrived { result.has(passage.vehicle) }
@@ -93,13 +95,15 @@ pub fn rate(take arrived: List<Passage>, tariff: Tariff) -> Bill {
 
   claim every vehicle, items in result {
     if shows_no_overlap(items) {
-      is_routed(stretches_of(items), vehicle, passages.in_order(old arrived), tariff)
+      is_routed(driven(items), vehicle, passages.in_order(old arrived), tariff)
     }
   }
 
   claim every _, items in result { is_fair(items, tariff.road) }
-  claim every _, items in result { trips.charges_no_link_twice(stretches_of(items)) }
-  claim every _, items in result { trips.keeps_each_overlap_priced(stretches_of(items)) }
+  claim every _, items in result { trips.charges_no_link_twice(driven(items)) }
+  claim every _, items in result { trips.keeps_each_overlap_priced(driven(items)) }
+  claim every _, items in result { fees.are_once_per_trip(stretches_of(items), tariff.trip_fee) }
+  claim every _, items in result { fees.open_their_trips(stretches_of(items), tariff.trip_fee) }
   claim every vehicle, items in result {
     keeps_trips_whole(items, vehicle, old arrived, tariff.pause)
   }
@@ -137,12 +141,14 @@ fn rate_in_order(ordered: [Passage], tariff: Tariff) -> Bill {
 
   claim every vehicle, items in result { is_itemized(items, vehicle, ordered, tariff) }
   claim every vehicle, items in result {
-    if shows_no_overlap(items) { is_routed(stretches_of(items), vehicle, ordered, tariff) }
+    if shows_no_overlap(items) { is_routed(driven(items), vehicle, ordered, tariff) }
   }
 
   claim every _, items in result { is_fair(items, tariff.road) }
-  claim every _, items in result { trips.charges_no_link_twice(stretches_of(items)) }
-  claim every _, items in result { trips.keeps_each_overlap_priced(stretches_of(items)) }
+  claim every _, items in result { trips.charges_no_link_twice(driven(items)) }
+  claim every _, items in result { trips.keeps_each_overlap_priced(driven(items)) }
+  claim every _, items in result { fees.are_once_per_trip(stretches_of(items), tariff.trip_fee) }
+  claim every _, items in result { fees.open_their_trips(stretches_of(items), tariff.trip_fee) }
   claim every vehicle, items in result { keeps_trips_whole(items, vehicle, ordered, tariff.pause) }
 
   var bill = Bill()
@@ -151,13 +157,20 @@ fn rate_in_order(ordered: [Passage], tariff: Tariff) -> Bill {
     sightings = passages.without_rereads(own, tariff.reread_window)
     routed = trips.stretches(tariff.road, sightings, tariff.pause)
     reviewed = overlaps.send_to_review(routed)
+    spec before_fees = reviewed
 
     // Fees go in before the cap, since nobody may pay more than that for a day.
     stretches = fees.add(reviewed, tariff.trip_fee)
     items = caps.charge(stretches, tariff.road.zone, tariff.caps.of(vehicle))
     prove identical(stretches_of(items), stretches)
+    prove identical(driven(items), before_fees)
+    prove if shows_no_overlap(items) {
+      every stretch in before_fees { stretch.kind is not :review(:overlap) }
+    }
+
     prove is_itemized(items, vehicle, ordered, tariff)
     prove is_fair(items, tariff.road)
+    prove trips.begin_after_pauses(before_fees, sightings, tariff.pause)
     prove trips.begin_after_pauses(stretches, sightings, tariff.pause)
     prove keeps_trips_whole(items, vehicle, ordered, tariff.pause)
     bill[vehicle] = items

@@ -11,7 +11,7 @@ pub spec fn is_overlap(routed: [Stretch], at: Int) -> Bool {
     and stretch.kind is :inferred(_)
     and any other_at, other in routed {
       trips.is_same_trip_and_link(stretch, other)
-        and ((trips.has_price(other) and trips.is_in_earlier_part(routed, other_at, at))
+        and ((trips.is_link(other) and trips.is_in_earlier_part(routed, other_at, at))
           or (other.kind is :observed(_) and trips.is_in_earlier_part(routed, at, other_at)))
     }
 }
@@ -50,14 +50,14 @@ pub fn send_to_review(take routed: List<Stretch>) -> List<Stretch> {
   var first_priced = Map<TripLink, Int>(), last_observed = Map<TripLink, Int>()
   for at, stretch in routed {
     invariant every done in 0..at {
-      if trips.has_price(routed[done]) {
+      if trips.is_link(routed[done]) {
         first_priced.get(link_of(routed[done])) is some(first) and first <= parts[done]
       }
     }
 
     invariant every link, first in first_priced {
       any done in 0..at {
-        trips.has_price(routed[done]) and link_of(routed[done]) == link and parts[done] == first
+        trips.is_link(routed[done]) and link_of(routed[done]) == link and parts[done] == first
       }
     }
 

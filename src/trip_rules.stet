@@ -170,7 +170,7 @@ pub spec fn begin_after_pauses(
   }
 }
 
-pub spec fn has_price(stretch: Stretch) -> Bool { stretch.kind is :observed(_) | :inferred(_) }
+pub spec fn is_link(stretch: Stretch) -> Bool { stretch.kind is :observed(_) | :inferred(_) }
 
 pub spec fn is_same_trip_and_link(stretch: Stretch, other: Stretch) -> Bool {
   stretch.trip == other.trip and stretch.from == other.from and stretch.to == other.to
@@ -188,8 +188,8 @@ pub spec fn charges_no_link_twice(stretches: [Stretch]) -> Bool {
   every at, first in stretches {
     every later, second in stretches {
       if is_same_trip_and_link(first, second)
-          and has_price(first)
-          and has_price(second)
+          and is_link(first)
+          and is_link(second)
           and is_in_earlier_part(stretches, at, later) {
         first.kind is :observed(_) and second.kind is :observed(_)
       }
@@ -201,7 +201,7 @@ pub spec fn charges_no_link_twice(stretches: [Stretch]) -> Bool {
 pub spec fn keeps_each_overlap_priced(stretches: [Stretch]) -> Bool {
   every stretch in stretches {
     if stretch.kind is :review(:overlap) {
-      any other in stretches { is_same_trip_and_link(stretch, other) and has_price(other) }
+      any other in stretches { is_same_trip_and_link(stretch, other) and is_link(other) }
     }
   }
 }

@@ -45,7 +45,7 @@ pub fn stretches(road: Network, sightings: [Sighting], pause: Duration) -> List<
 
   claim accounts_for(road, sightings, pause, sightings.size, result)
   claim every stretch in result { is_fairly_priced(road, stretch) }
-  claim every stretch in result { stretch.kind is not :review(:overlap) }
+  claim every stretch in result { stretch.kind is not :review(:overlap) | :fee(_) }
   claim have_no_hole_or_overlap(result)
   claim begin_after_pauses(result, sightings, pause)
 
