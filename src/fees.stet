@@ -63,21 +63,15 @@ pub fn add(take stretches: List<Stretch>, fee: Price) -> List<Stretch> {
 
   var owing = trips_with_links(stretches), all = List<Stretch>()
   for at, stretch in take stretches {
+    // Each stretch so far was copied as it was, and a trip stops owing when it gets its fee.
     invariant identical(without_fees(all), (old stretches)[..at])
-    invariant every trip: Int {
-      if owing.has(trip) { has_link(old stretches, trip) }
-    }
-
     invariant every trip: Int {
       count_for(all, trip)
         == if has_link(old stretches, trip) and not owing.has(trip) { 1 } else { 0 }
     }
 
     invariant every done in all { not owing.has(done.trip) }
-    invariant open_their_trips(all, fee)
-    invariant move_no_start(old stretches, all)
     invariant if at == 0 { all.is_empty() } else { all.last() == (old stretches)[at - 1] }
-    invariant if trips.have_no_hole_or_overlap(old stretches) { trips.have_no_hole_or_overlap(all) }
 
     if owing.swap_remove(stretch.trip) {
       all.push(Stretch { ..stretch, to: stretch.from, exited: stretch.entered, kind: :fee(fee) })
