@@ -1,7 +1,8 @@
 # Gantry Trip Rating Engine
 
 A command that turns toll gantry passages, which may be late, repeated and out of order, into priced
-trips. It fills gaps with the cheapest route that fits, and applies time-of-day prices and daily caps.
+trips. It fills gaps with the cheapest route that fits, and applies time-of-day prices, a fee for
+each trip and daily caps.
 
 ## Running it
 
@@ -22,7 +23,7 @@ bill, or adjust it if it was already sent. A cap only covers the passages of one
 
 | `--report` | Has a row for each |
 |-|-|
-| `items`, the default | link that was `observed` or `inferred`, gap or overlap for `review`, and `lone` sighting |
+| `items`, the default | link that was `observed` or `inferred`, gap or overlap for `review`, `lone` sighting, and trip's `fee` |
 | `trips` | trip |
 | `days` | vehicle and day |
 | `review` | unbilled gap, with its reason: `too_fast`, `no_route`, `same_gantry` or `unknown_gantry`, and unbilled link, with the reason `overlap` |
@@ -31,6 +32,26 @@ bill, or adjust it if it was already sent. A cap only covers the passages of one
 It exits with 0 if the report was written, even with gaps for review, 1 for invalid data, 2 for a
 wrong option or an unreadable file, and 3 if output was lost. One invalid row stops the run before
 anything is printed, and the message gives its file and line.
+
+## A fee for each trip
+
+`--trip-fee AMOUNT` adds a flat fee to each trip, in any report. It's in whole cents, from 0 to
+10,000,000, and is 0.00 by default, which adds no rows.
+
+    $ tmp/main --network example/network.csv --caps example/caps.csv --zone Europe/Oslo \
+        --trip-fee 0.75 --report days example/monday.csv example/late.csv
+    vehicle,day,cap,inferred_links,review_gaps,price,cap_discount,charged
+    CAR1,2027-01-04,8.00,2,0,10.25,2.25,8.00
+    CAR2,2027-01-04,8.00,0,1,0.00,0.00,0.00
+    VAN7,2027-01-04,20.00,2,0,3.00,0.00,3.00
+    VAN7,2027-01-05,20.00,0,0,2.00,0.00,2.00
+    gantry: 3 vehicles, 13.00 charged, 1 gap for review
+
+- A trip pays it once if it has an observed or inferred link, even a free one. A lone sighting pays
+  none, and nor does a trip with only gaps for review.
+- It's the trip's first item, of the kind `fee`, with the gantry, time and local day of the trip's
+  first sighting. It's in every amount, but isn't counted as an inferred link or a gap.
+- **It counts toward the cap,** like a link. So CAR1 above still pays 8.00.
 
 ## Adjusting bills that were sent
 
@@ -67,9 +88,13 @@ come late:
 - A billed vehicle with no passages is credited in full, as when a misread plate was corrected.
 
 So that a forgotten or doubled file doesn't refund everyone, it exits with 1 and prints no report if:
-- two billed files, or one given twice, have the same bytes and a row that isn't 0.00
+- two billed files, or one given twice, have the same bytes and a row that isn't 0.00, from
+  `--since` on
 - a vehicle's billed for a day is below zero
 - a vehicle's billed for a day is above zero, but no passage or item of any vehicle is on that day
+
+Two real rounds can have the same bytes, as when a debit is credited and then debited again. They're
+refused too, so **add a blank line to the end of one of them**.
 
 This report needs `--billed`, and the other reports refuse all three options.
 
@@ -102,8 +127,8 @@ Each is CSV in UTF-8, with a header. Columns may be in any order, and others are
   charged, and a link isn't an overlap for coming up twice in one part or in two trips.
 - **Midnight.** A trip carries on over midnight, and each link counts toward the day when it was
   entered.
-- **Caps.** Links are charged in order. The one that reaches the cap is charged what's left, and the
-  rest of the day is free. `cap_discount` shows the difference.
+- **Caps.** Fees and links are charged in order. The one that reaches the cap is charged what's left,
+  and the rest of the day is free. `cap_discount` shows the difference.
 
 ## Limits
 
@@ -115,6 +140,7 @@ Each is CSV in UTF-8, with a header. Columns may be in any order, and others are
 - A silence longer than the pause plus the driving time ends a trip, even if a slower route would
   fit. That stretch goes unbilled, with nothing for review. A longer `--pause` bills it, and joins
   more trips that were really separate.
+- A trip that a long silence splits in two pays two fees, if each half has a link.
 - A vehicle that leaves the road and joins it again within the pause looks like one that gantries
   missed, so it pays for an inferred route. A shorter `--pause` makes that rarer.
 - Routes are compared before the cap. So a link may be timed for a lower price after midnight and
@@ -126,7 +152,10 @@ Each is CSV in UTF-8, with a header. Columns may be in any order, and others are
 - A doubled bill is only noticed by its bytes. One that's given as both its items and its days
   report, or that was saved again by a spreadsheet, counts twice.
 - Adjustments go by the network, caps and options of this run. If those have changed since the bill
-  was sent, the difference is charged or refunded too.
+  was sent, the difference is charged or refunded too. So leaving out `--trip-fee` refunds the fees.
+- A fee that staff added in a spreadsheet isn't in the saved report, so adjusting that bill with
+  `--trip-fee` charges it again. Use `--since` to leave those days alone, or give the fees that were
+  collected as one more `--billed`, which also refunds any that went over the cap.
 
 Everything is held in memory. 2.6 million passages on 3,600 gantries took 8 seconds and 1.2 GB.
 Adjusting them against their 3.3 million billed items took about a second and 0.3 GB more.
@@ -143,8 +172,9 @@ bill that's about to be printed. `stet prove --list-claims` has the exact words.
   and when the last one ended, and no two items cover the same time.
 - **Repeats.** The same passages give the same bill, in any order and with any number of exact
   copies. A reading is dropped just when the same gantry read that vehicle within the window before.
-- **Prices.** Every item with a price is a link of the network, had at least that link's minimum
-  time, and costs what the link did by the local clock when it was entered. Other items cost nothing.
+- **Prices.** Every observed or inferred item is a link of the network, had at least that link's
+  minimum time, and costs what the link did by the local clock when it was entered. Apart from fees,
+  other items cost nothing.
 - **Gaps.** Two sightings in a trip are billed as the link that joins them if it fits. Otherwise
   they get an inferred route, which passes no gantry twice. No other route or timing that fits is
   cheaper, or as cheap and able to arrive sooner, leaving out routes that loop back to the first
@@ -160,6 +190,11 @@ bill that's about to be printed. `stet prove --list-claims` has the exact words.
   no link joins the two gantries, that time comes from a table, and that the table has exactly the
   fastest route's time is only tested. A reread counts as being seen, so a jam under a gantry doesn't
   end a trip.
+- **Fees.** With a fee above 0.00, a trip has exactly one fee item if it has an observed or inferred
+  link, and otherwise none. With 0.00 there are none. It's the trip's first item, has the fee as its
+  price, and starts and ends where and when the trip begins. Adding the fees changes no other item's
+  trip, kind, gantries, times, price or order. The rules below for caps, totals and adjustments
+  cover fees too.
 - **Caps.** Each item belongs to the local day when it was entered. A vehicle's items for a day add
   up to exactly the lesser of its cap and their prices. They're charged in turn until the cap is
   reached, and none is negative or above its price.
@@ -187,9 +222,9 @@ don't say that a run finishes, or how soon.
 - which route is chosen when several tie on both cost and arrival
 
 The tests compare all five reports with a slow model of the whole command, on small random roads,
-across midnight and clock changes. A script also audits the built program's reports against
-simulated drivers, with two rounds of late passages, and another does so on a road with a wrong
-clock.
+across midnight and clock changes, with and without a fee. A script also audits the built program's
+reports against simulated drivers, with a fee and with two rounds of late passages, and another does
+so on a road with a wrong clock.
 
 **Checked at run time:** that a network has no link twice, and that no fastest time is negative.
 Each inferred route is also checked to fit, though that's proved.
