@@ -165,56 +165,64 @@ length took about 50 ms.
 
 ## How sure it is
 
-**Proved,** for every run that finishes, from the passages, links and caps that were read to the
-bill that's about to be printed. `stet prove --list-claims` has the exact words.
-- **Everyone is billed.** Every vehicle that was seen has a bill, and no other does. Its items
-  are just what its own passages call for, by the rules below. Within a trip, each item starts where
-  and when the last one ended, and no two items cover the same time.
+**Proved,** for every run that finishes, from the rows and options that were read to the bill
+that's about to be printed. `stet prove --list-claims` has the exact words.
+- **Vehicles.** Every vehicle that was seen has a bill, and no other does. Its items come from its
+  own passages alone, by the rules below. Within a trip, each item starts where and when the last one
+  ended. No two of a vehicle's items cover the same time.
 - **Repeats.** The same passages give the same bill, in any order and with any number of exact
-  copies. A reading is dropped just when the same gantry read that vehicle within the window before.
+  copies. Any other reading is dropped just when the same gantry had already read that vehicle within
+  the reread window.
+- **Trips.** A trip ends just when the vehicle is unseen for longer than the pause plus the driving
+  time. A reread counts as being seen, so a jam doesn't end a trip while a gantry keeps reading the
+  vehicle. Working out the driving time between gantries that no link joins is only tested.
 - **Prices.** Every observed or inferred item is a link of the network, had at least that link's
-  minimum time, and costs what the link did by the local clock when it was entered. Apart from fees,
+  minimum time, and costs the link's price at the local time when it was entered. Apart from fees,
   other items cost nothing.
-- **Gaps.** Two sightings in a trip are billed as the link that joins them if it fits. Otherwise
-  they get an inferred route, which passes no gantry twice. No other route or timing that fits is
-  cheaper, or as cheap and able to arrive sooner, leaving out routes that loop back to the first
-  gantry. A missed gantry is only timed later than the vehicle could have got there if the next link
-  cost more until then. Routes are compared at full price, with any overlaps still in them.
-- **Review.** A gap goes to review just when a gantry is unknown, both sightings are at one gantry,
-  or no route at all fits.
-- **Overlaps.** An inferred link goes to review just when an earlier part of its trip has that link,
-  or a later part has it observed. It keeps its trip, gantries and times, and no other item's kind
-  or price changes. A trip is charged for one link in two of its parts only if that link was
-  observed both times. An overlap's link is always still in its trip, with its price, on another row.
-- **Trips** end just where the time unseen is more than the pause on top of the driving time. Where
-  no link joins the two gantries, that time comes from a table, and that the table has exactly the
-  fastest route's time is only tested. A reread counts as being seen, so a jam under a gantry doesn't
-  end a trip.
+- **Missed gantries.** Two sightings in a row in a trip are billed as the link that joins them, if it
+  fits the time. Otherwise they get the cheapest route that fits, which passes no gantry twice. Of
+  equally cheap routes, it's one that could arrive first. Each missed gantry is timed as early as
+  that price allows. Cheapest means at full price, before the cap and before overlaps are taken off,
+  and leaves out routes that loop back to the first gantry.
+- **Review.** Within a trip, a gap goes to review just when a gantry is unknown, both sightings are
+  at one gantry, or no route at all fits. The stretch between two trips is never billed or reviewed.
+- **Overlaps.** Gaps for review cut a trip into parts. An inferred link goes to review just when an
+  earlier part has that link, or a later part has it observed. Only its kind and price change, and
+  another row of the trip still has that link with its price. So a trip pays for one link in two of
+  its parts only if it was observed both times.
 - **Fees.** With a fee above 0.00, a trip has exactly one fee item if it has an observed or inferred
-  link, and otherwise none. With 0.00 there are none. It's the trip's first item, has the fee as its
-  price, and starts and ends where and when the trip begins. Adding the fees changes no other item's
-  trip, kind, gantries, times, price or order. The rules below for caps, totals and adjustments
-  cover fees too.
-- **Caps.** Each item belongs to the local day when it was entered. A vehicle's items for a day add
-  up to exactly the lesser of its cap and their prices. They're charged in turn until the cap is
-  reached, and none is negative or above its price.
-- **Totals.** Each trip's and each day's total is the sum of its items, to the cent, with the right
-  counts of inferred links and gaps for review, where an overlap counts as a gap.
-- **Adjustments.** From `--since` on, there's one for just the vehicles and days where the billed
-  rows don't add up to what's due, and it has both amounts and the right status. Billed plus the
-  adjustment is exactly what's due, or is less and marked as held, so it's never above the cap. The
-  same run again, with those adjustments among its billed rows, charges and credits nothing.
-- **Refused adjustments.** Unless the amounts are too large to add up, valid rows are refused just
-  when a billed is below zero, or is above zero on a day with no passage or item.
+  link, and otherwise none. With 0.00 there are none. The fee is the trip's first item, at the gantry
+  and time where the trip begins, and has the fee as its price. It changes no other item's trip,
+  kind, gantries, times, price or order, but it uses the cap, so a later item may be charged less.
+- **Caps.** Each item, including a fee, belongs to the local day when it was entered. A vehicle's
+  charges for a day add up to its prices or its cap, whichever is less. Items are charged in turn
+  until the cap is reached, and no charge is negative or above its price.
+- **Totals.** A total is the sum of its items, to the cent, with the right counts of inferred links
+  and gaps for review, where an overlap counts as a gap. That the trips and days reports group the
+  items by trip and by day is only tested.
+- **Adjustments.** A vehicle has an adjustment for a day just when its billed rows don't add up to
+  what's due, and it has both amounts and the right status. Billed plus the adjustment is exactly
+  what's due, or is less and marked as held, so it's never above the cap. The same run again, with
+  those adjustments among its billed rows, charges and credits nothing.
+- **Missing files.** Adjustments are refused if a vehicle's billed rows for a day add up to less than
+  zero, or to more than zero on a day with no passage or item of any vehicle. Once the files are read
+  and none is doubled, the only other refusal is for amounts that are too large to add up.
 
-These rules take each gantry's time as true, and go by the first of its rereads. See Limits above.
-
-The proofs take Stet's own libraries at their word, including each zone's offsets and dates. They
-don't say that a run finishes, or how soon.
+**The proofs don't cover these:**
+- **Wrong clocks and jams.** The rules take each gantry's time as true, and time a vehicle from the
+  first of a gantry's rereads. So a wrong clock can still bill a link twice, within one part of a
+  trip or in two trips, with nothing for review.
+- **Days before `--since`, and files that weren't given.** The rules for adjustments and missing
+  files cover only the days from `--since` on, and the rows that were given. If a late passage moves
+  a link over midnight into the `--since` day, it's charged again, and the first charge stays.
+- **Stet's own libraries,** which are taken at their word. That includes each zone's clock changes,
+  which are built into the program, so they can go out of date.
+- **Whether a run finishes,** or how soon.
 
 **Only tested:**
-- reading the files and the options, including which spellings are one plate or gantry
-- writing the reports and the summary from the bill, its totals and its adjustments
+- reading the files and the options, including which spellings are one plate or gantry, and handing
+  them to the proved code
+- writing the reports, and adding up the summary line
 - that a saved report reads back as the same vehicles and amounts
 - noticing that a billed file is doubled
 - the order of the adjustments, and which day a refusal names if there are several
