@@ -60,3 +60,69 @@ These are known, and can lose money:
     It's listed for review as an `overlap`.
 16. **The fee counts toward the cap,** which is the open question in NOTES.md. CAR1 in README.md's
     example pays 8.00 with or without it.
+
+## 2027-01-06, at 128fd77 (a second look at the same code)
+
+**One bug found.**
+
+### Bug: a control character in a plate makes a second vehicle, so a repeat is charged twice
+Here a trip is sent again with its plate padded by a NUL, as a fixed-width field might be:
+
+    $ printf '%s\n' vehicle,gantry,time \
+        CAR1,NORTH,2027-01-04T08:00:00Z CAR1,SOUTH,2027-01-04T08:05:00Z > a.csv
+    $ sed 's/CAR1/CAR1\x00/' a.csv > b.csv
+    $ tmp/main --network example/network.csv --caps example/caps.csv --zone UTC \
+        --report days a.csv b.csv | cat -v
+    vehicle,day,cap,inferred_links,review_gaps,price,cap_discount,charged
+    CAR1,2027-01-04,8.00,2,0,7.50,0.00,7.50
+    "CAR1^@","2027-01-04","8.00","2","0","7.50","0.00","7.50"
+    gantry: 2 vehicles, 15.00 charged, 0 gaps for review
+
+**The right answer** is one vehicle and 7.50, as it is with a zero-width space in place of the NUL.
+NOTES.md says that a cell is read as it looks, and that marks that don't print are dropped. Refusing
+the row would also be safe, if NOTES.md said so.
+
+**The program** charged 15.00 against a cap of 8.00, and exited with 0. Without `cat -v`, both plates
+look like CAR1. U+0002, U+0003, U+001A, U+001F, U+007F and U+009D do the same. Also seen:
+- If a.csv was already billed, adjusting with b.csv debits 7.50 again.
+- With a cap of 0.00 for CAR1, b.csv alone pays 7.50.
+- BRIDGE with a NUL is an `unknown_gantry`, so the links on both sides of it go unbilled.
+- A plate that begins with `ESC[1A ESC[2K`, a terminal's codes for erasing the line above, is printed
+  with them as they are.
+
+### What else was tried
+- Six kinds of line ending, UTF-16, a byte-order mark before a quote, and standard input as a file.
+- About 70 spellings of times, amounts, price bands, durations and zones, including a leap second.
+  Also the largest cap, and a pause long enough to join the years 1 and 9999.
+- Separate carriageways, sightings at one instant, laps within the reread window, and tied routes.
+- Adjusting after a corrected date, a changed zone, and a fee that moves over midnight.
+- 500,000 vehicles with their own caps (2 s), ten years of daily passage and billed files (2 s),
+  20,000 gaps of 100 links (3 s), and 20,000 gaps through a gantry with 3,000 exits (10 s).
+
+### For the owner to decide
+These add to the list above. Each was seen, and exits with 0 unless it says otherwise.
+
+17. **A stop well over the pause can be billed as driving.** README.md's Limits only warns of
+    rejoining within the pause. N1→N2 and S2→S1 take 120 s and cost 1.00, and the way round, N2→END
+    and END→S2, takes 1,500 s and costs 5.00 each. A driver passes N1 08:00 and N2 08:03, leaves the
+    road for 72 minutes, and returns by S2 09:15 and S1 09:18. With a fee of 0.75, that costs 12.75,
+    with nothing for review. Returning at 09:30 costs 3.50, and at 08:45, 2.75 with a gap for review.
+18. **A second too fast can raise the price or wipe it out.** A→B takes 600 s and costs 1.00, and
+    A→X→B takes 240 s and costs 8.00. A and then B, 599 s later, pay 8.00. With no faster route, a
+    driver who beats each minimum by a second pays nothing, not even the fee, and goes to review.
+19. **A bill with a wrong date can't simply be adjusted.** A 2.00 trip is billed for 2000-01-01, and
+    its passages are then corrected. Adjusting exits with 1, since that day has no passages. Getting
+    past that by `--since` charges the 2.00 again. A made-up lone passage on that day gets the credit.
+20. **`--since` can also refund a fee that's owed,** the reverse of 1. BRIDGE 00:01 and SOUTH 00:04
+    are billed. A late NORTH 23:58 moves the fee to the day before, and only its credit is printed.
+21. **Ditto marks in an ignored column drop passages.** If two rows each end in a note of just `"`,
+    CSV reads all that's between them as one cell. With them on BRIDGE and SOUTH, NORTH 12:00,
+    BRIDGE 12:03 and SOUTH 12:06 pay 2.00 and not 3.50. Likewise, a file whose lines end in U+0085 or
+    U+2028 is read as having no passages, if its last column is an ignored one.
+22. **A bill that lost its leading zeros in a spreadsheet is charged again.** If `00123` is saved as
+    `123`, adjusting debits `00123` in full and credits `123`.
+23. **A word for an unread plate is billed as one vehicle.** `NOREAD` at NORTH 12:00 and PORT 12:20
+    pays 4.25, which counts in the summary.
+24. **NOTES.md's rule for tied routes can be read two ways.** If A→B→M→Z and A→C→M→Z cost the same
+    and both wait at M for a lower price, the one that reaches M first is chosen, and not B by name.
+    The tests' model agrees, so "and so on backward" has to mean arrival first, and then name.
