@@ -1069,3 +1069,65 @@ test "a fee that couldn't be a price exits with 2" with scenarios {
     expect result.exit_code == 2 and result.stdout == "" and result.stderr.contains("--trip-fee")
   })
 }
+
+const in_utc = "--network network.csv --caps caps.csv --zone UTC"
+const days_header = "vehicle,day,cap,inferred_links,review_gaps,price,cap_discount,charged\n"
+
+// A file in which each plate makes the same trip, which costs 7.50.
+fn rush_hour_trips(plates: [Str]) -> Text {
+  "vehicle,gantry,time\n"
+    + plates
+      .map(plate => "{plate},NORTH,2027-01-04T08:00:00Z\n{plate},SOUTH,2027-01-04T08:05:00Z\n")
+      .join("")
+}
+
+test "a trip that's sent again with control characters in its plate is charged once"
+    with scenarios {
+  with_tool(() => {
+    write_file("p.csv", rush_hour_trips(["CAR1"]))
+    write_file("again.csv", rush_hour_trips(["CAR1\u{0}", "\u{2}CA\u{7f}R1\u{9d}"]))
+    expect run_command("{in_utc} --report days p.csv again.csv") == rated(
+      "{days_header}CAR1,2027-01-04,8.00,2,0,7.50,0.00,7.50\n",
+      "1 vehicle, 7.50 charged, 0 gaps",
+    )
+  })
+}
+
+test "a bill that charged a plate again for its control character is credited" with scenarios {
+  with_tool(() => {
+    write_file("p.csv", rush_hour_trips(["CAR1", "CAR1\u{0}"]))
+    write_file(
+      "sent.csv",
+      "{days_header}CAR1,2027-01-04,8.00,2,0,7.50,0.00,7.50\n\"CAR1\u{0}\","
+        + `"2027-01-04","8.00","2","0","7.50","0.00","7.50"`,
+    )
+
+    expect run_command("{in_utc} --report adjustments --billed sent.csv p.csv") == adjusted(
+      ["CAR1,2027-01-04,15.00,7.50,credit,-7.50"],
+      "0.00 debited, 7.50 credited, 0.00 held, 0 gaps",
+    )
+  })
+}
+
+test "control characters are dropped from headers, gantries and caps, but a tab is a space"
+    with scenarios {
+  with_tool(() => {
+    write_file("network.csv", network_file.replace("BRIDGE,SOUTH", "BRIDGE,SOUTH\u{3}"))
+    write_file("caps.csv", "vehicle,cap\n*,8.00\nBUS1\u{1a},0.00\u{0}\n")
+    write_file(
+      "p.csv",
+      "vehicle\u{0},gantry,time,note\n"
+        + "BUS1,NORTH,2027-01-04T12:00:00Z,\"wet, dark\"\n"
+        + "BUS1,BRIDGE,2027-01-04T12:03:00Z,\"checked\nby hand\"\n"
+        + "CAR\t2,NORTH,2027-01-04T12:00:00Z,\"\"\"\"\n"
+        + "CAR 2,BRIDGE\u{0},2027-01-04T12:03:00Z,\"\"\"\"\n"
+        + "CAR \u{1f} 2,SOUTH,2027-01-04T12:06:00Z,\n",
+    )
+
+    expect run_command("{in_utc} --report days p.csv") == rated(
+      days_header
+        + "BUS1,2027-01-04,0.00,0,0,2.00,2.00,0.00\nCAR 2,2027-01-04,8.00,0,0,3.50,0.00,3.50\n",
+      "2 vehicles, 3.50 charged, 0 gaps",
+    )
+  })
+}
