@@ -158,6 +158,43 @@ test "in every file, a name is what a reader sees, however it's encoded" (seed: 
   }
 }
 
+// A header and a row that are valid as each of the four kinds of file.
+const every_column = "vehicle,gantry,time,from,to,min_seconds,prices,cap,day,charged"
+const any_row = "*,A 1,2027-01-05T08:00:00Z,A 1,B,60,00:00=1 07:00=2,8,2027-01-05,-1.50"
+
+fn read_as_each_kind(text: Str) -> (List<Passage>, List<NamedLink>, Caps, List<billed.Row>) {
+  (read_passages(text), read_links(text), read_caps(text), read_billed(text))
+}
+
+// All of Unicode's characters that print nothing at all, not even a space.
+fn hidden_chars() -> List<Char> {
+  var hidden = List<Char>()
+  for code in 0..=0x10ffff {
+    char = Char.of(u32(code)) else continue
+    if code is 0..=8 | 0xe..=0x1f | 0x7f..=0x84 | 0x86..=0x9f
+        or unicode.is_default_ignorable(char) {
+      hidden.push(char)
+    }
+  }
+
+  hidden
+}
+
+test "no hidden character changes what's read, anywhere in any file" {
+  text = "{every_column}\n{any_row}\n,,\n\n'=C 1,B,2027-01-05T08:01:00Z,B,C,9,1,0,2027-01-05,1\n"
+  plain = read_as_each_kind(text)
+  for hidden in hidden_chars() {
+    marked = "{hidden}" + text.char_list().map(char => "{char}{hidden}").join("")
+    expect read_as_each_kind(marked) == plain
+  }
+}
+
+test "a control character that counts as a space still parts two words" {
+  row = any_row.replace("A 1", "\"A{each('\t', '\n', '\u{b}', '\u{c}', '\r', '\u{85}')}1\"")
+  expect read_as_each_kind("{every_column}\n{row}")
+    == read_as_each_kind("{every_column}\n{any_row}")
+}
+
 test "an amount with a decimal comma, or a column that's there twice, isn't guessed at" {
   expect read_caps("vehicle,cap\n*,8,50\n") fails Invalid { line: 2, .. }
   expect read_links("{links_header}A,B,60,1,50\n") fails Invalid { line: 2, .. }
