@@ -29,6 +29,7 @@
     otherwise none.
 15. The fee changes no trip's number, and no other item's kind, gantries, times or price.
 16. Without `--trip-fee`, or with 0.00, there are no fee rows, and no report or summary is affected.
+17. Names that differ only in characters that are dropped are one vehicle or gantry, in every file.
 
 ## Other rules
 - Overlaps are decided for all links at once, from the routes as they were inferred, and before the
@@ -43,7 +44,9 @@
 - A cap is per vehicle and local calendar day. One that matches no vehicle gives no warning.
 - A cell is read as it looks. Spaces around it and marks that don't print are dropped, any run of
   spaces inside it is one ordinary space, and an accented letter is the same whether it's written as
-  one character or two.
+  one character or two. That goes for headers too, and a row with nothing left is skipped as blank.
+- Control characters (U+0000 to U+001F and U+007F to U+009F) are among the marks that are dropped,
+  except U+0009 to U+000D and U+0085, which count as spaces.
 - Vehicles are compared in capitals, so `ab12` and `AB12` are one vehicle. In a gantry's name,
   capitals matter. `AB12`, `AB 12` and `AB-12` are different vehicles, each with its own cap.
 - A trip with one sighting costs nothing. If its gantry is unknown, it goes to review.

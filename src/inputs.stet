@@ -112,9 +112,16 @@ fn vehicle_id(cell: Str) -> Text {
 // marks that don't print. Otherwise a name that was pasted in could look right and match nothing.
 fn as_shown(cell: Str) -> Text {
   if cell.bytes.all(byte => byte is '!'..='~') { return cell }  // This is the same, and quicker.
-  visible = unicode.split_where(cell, unicode.is_default_ignorable).join("")
+  visible = unicode.split_where(cell, is_hidden).join("")
   unicode.nfc(unicode.words(visible).join(" "))
 }
+
+// A control character that counts as a space, such as a tab, isn't hidden.
+fn is_hidden(char: Char) -> Bool {
+  unicode.is_default_ignorable(char) or unicode.category(char) is :control and not char.is_space()
+}
+
+fn shows_nothing(cell: Str) -> Bool { cell.chars.all(char => char.is_space() or is_hidden(char)) }
 
 // Calls `handle` with each row's cells for these columns, in that order, as shown and not empty.
 fn for_each_row(text: Str, columns: [Str], handle: fn([Text]) fails BadRow) {
@@ -138,7 +145,7 @@ fn read_rows(text: Str, columns: [Str], handle: fn([Text]) fails BadRow) {
 
   while reader.next() {
     // A spreadsheet saves a blank row as a line of commas.
-    if reader.row.all(cell => cell.is_blank()) { continue }
+    if reader.row.all(cell => shows_nothing(cell)) { continue }
 
     if reader.row.size != header.size {
       fail Invalid {
