@@ -1131,3 +1131,44 @@ test "control characters are dropped from headers, gantries and caps, but a tab 
     )
   })
 }
+
+const stray_quote_help =
+  "a cell has both a comma and a line break, so a stray quote may be hiding rows"
+
+test "ditto marks that would hide a passage, a cap or a sent bill are refused" with scenarios {
+  with_tool(() => {
+    (name, line, contents) = each(
+      (
+        "monday.csv",
+        3,
+        "vehicle,gantry,time,note\nCAR1,NORTH,2027-01-04T12:00:00Z,wet\n"
+          + "CAR1,BRIDGE,2027-01-04T12:03:00Z,\"\nCAR1,SOUTH,2027-01-04T12:06:00Z,\"\n",
+      ),
+      (
+        "caps.csv",
+        4,
+        "vehicle,note,cap\n*,standard,8.00\nBUS8,exempt,0.00\nBUS9,\",0.00\nBUS1,\",0.00\n",
+      ),
+      ("sent.csv", 2, "vehicle,day,charged,note\nCAR2,2027-01-04,0,\"\nCAR1,2027-01-04,7.50,\"\n"),
+    )
+
+    write_file("sent.csv", days_header)
+    write_file(name, contents)
+    expect run_command("{in_utc} --report adjustments --billed sent.csv monday.csv")
+      == refused(1, "{name}:{line}: {stray_quote_help}")
+  })
+}
+
+test "a file whose lines end in U+0085, U+2028 or U+2029 doesn't pass as empty" with scenarios {
+  with_tool(() => {
+    end = each("\u{85}", "\u{2028}", "\u{2029}")
+    write_file(
+      "p.csv",
+      "vehicle,gantry,time,note{end}CAR1,NORTH,2027-01-04T12:00:00Z,wet{end}"
+        + "CAR1,BRIDGE,2027-01-04T12:03:00Z,dry{end}",
+    )
+
+    expect run_command("{in_utc} p.csv")
+      == refused(1, "p.csv:1: the header has U+0085, U+2028 or U+2029, which can't end a line")
+  })
+}
