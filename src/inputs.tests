@@ -195,6 +195,75 @@ test "a control character that counts as a space still parts two words" {
     == read_as_each_kind("{every_column}\n{any_row}")
 }
 
+// A file of each kind at once, whose first and last columns are ignored.
+fn file_with_notes(rows: Size, line_end: Str = "\n") -> Text {
+  lines = List.filled_by(rows, at => if at == 0 {
+    any_row
+  } else {
+    any_row.replace("*", "V{at}").replace("B", "B{at}")
+  })
+
+  "id,{every_column},note{line_end}" + lines.map(line => "7,{line},wet{line_end}").join("")
+}
+
+fn is_whole_or_refused(text: Str, rows: Int) -> Bool {
+  counts = [
+    (read_passages(text).size) catch _ { rows },
+    (read_links(text).size) catch _ { rows },
+    (read_caps(text).by_vehicle.size + 1) catch _ { rows },
+    (read_billed(text).size) catch _ { rows },
+  ]
+  counts.all(count => count == rows)
+}
+
+test "whichever cells two stray quotes open and close, every row is read or the file is refused" {
+  rows = each(1..=3)
+  text = file_with_notes(rows)
+  expect read_as_each_kind(text).0.size == rows
+  for open in 0..text.size {
+    if open > 0 and text[open - 1] is not ',' | '\n' { continue }
+    for close in open..text.size {
+      if text[close] is not ',' | '\n' { continue }
+      quoted = "{text[..open]}\"{text[open..close]}\"{text[close..]}"
+      expect is_whole_or_refused(quoted, rows)
+    }
+  }
+}
+
+test "however its lines end, every row is read or the file is refused" {
+  line_end = each("\n", "\r\n", "\r", "\r\r\n", "\u{85}", "\u{2028}", "\u{2029}")
+  expect is_whole_or_refused(file_with_notes(2, line_end), 2)
+}
+
+test "any cell may have a comma or a line break, but not both" {
+  text = file_with_notes(1)
+  (name, line) = each(("id", 1), ("note", 1), ("wet", 2))
+  end = each("\n", "\r\n", "\r")
+  for allowed in ["\"a,b\"", "\"a{end}b\""] {
+    expect read_as_each_kind(text.replace(name, allowed)) == read_as_each_kind(text)
+  }
+
+  for both in ["\"a,b{end}c\"", "\"{end},\""] {
+    expect refused_line(text.replace(name, both)) == line
+  }
+}
+
+test "a heading may be wrapped, with as many columns after it as a row would need" {
+  text = "vehicle,gantry,time,\"long\nnote\",a,b,c\nCAR,A,2027-01-05T08:00:00Z,,,,\n"
+  expect read_passages(text) == sightings("A 08:00:00")
+}
+
+test "U+0085, U+2028 and U+2029 are refused in the header alone" {
+  (text, odd) = (file_with_notes(1), each("\u{85}", "\u{2028}", "\u{2029}"))
+  expect refused_line("\n" + text.replace("gantry", "gantry{odd}")) == 2
+  expect read_as_each_kind(text.replace("wet", "\"a,{odd}b\"")) == read_as_each_kind(text)
+}
+
+fn refused_line(passages_file: [u8]) -> Int? {
+  _ = read_passages(decode(passages_file)) catch invalid { return invalid.line }
+  none
+}
+
 test "an amount with a decimal comma, or a column that's there twice, isn't guessed at" {
   expect read_caps("vehicle,cap\n*,8,50\n") fails Invalid { line: 2, .. }
   expect read_links("{links_header}A,B,60,1,50\n") fails Invalid { line: 2, .. }
