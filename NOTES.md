@@ -30,6 +30,7 @@
 15. The fee changes no trip's number, and no other item's kind, gantries, times or price.
 16. Without `--trip-fee`, or with 0.00, there are no fee rows, and no report or summary is affected.
 17. Names that differ only in characters that are dropped are one vehicle or gantry, in every file.
+18. Stray quotes never hide a row: it is read, or the run is refused.
 
 ## Other rules
 - Overlaps are decided for all links at once, from the routes as they were inferred, and before the

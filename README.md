@@ -109,6 +109,10 @@ Each is CSV in UTF-8, with a header. Columns may be in any order, and others are
 | `--caps` | `vehicle,cap` | The row for vehicle `*` is required, and covers all that have no row. |
 | `--billed` | `vehicle,day,charged` | Any saved items, days or adjustments report. A day looks like `2027-01-04`, and an amount like `8.00` or `-1.50`. |
 
+Stray quotes, such as ditto marks, could hide the rows between them. So a file is refused if any cell
+has both a comma and a line break, even in the header or an ignored column. It's also refused if its
+header has U+0085, U+2028 or U+2029, since those don't end a line.
+
 ## How it rates
 
 - **Repeats.** Copies count once, and so do a gantry's readings of a vehicle that come within a

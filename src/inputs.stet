@@ -133,7 +133,17 @@ fn for_each_row(text: Str, columns: [Str], handle: fn([Text]) fails BadRow) {
 fn read_rows(text: Str, columns: [Str], handle: fn([Text]) fails BadRow) {
   // This isn't a `named_reader`, which would refuse a repeated name among the ignored columns.
   var reader = csv.reader(text, ',')
-  header = if reader.next() { reader.row.map(name => as_shown(name).lower_ascii()) } else { [] }
+  headings = if next_row(edit reader) { reader.row } else { [] }
+
+  // With these for line ends, a whole file would be one header and no rows.
+  if headings.any(name => name.chars.any(char => char is '\u{85}' | '\u{2028}' | '\u{2029}')) {
+    fail Invalid {
+      line: reader.line,
+      message: "the header has U+0085, U+2028 or U+2029, which can't end a line",
+    }
+  }
+
+  header = headings.map(name => as_shown(name).lower_ascii())
   positions = columns.map(column => {
     if header.count(name => name == column) > 1 {
       fail Invalid { line: reader.line, message: "two columns are called {column}" }
@@ -143,7 +153,7 @@ fn read_rows(text: Str, columns: [Str], handle: fn([Text]) fails BadRow) {
       else fail Invalid { line: none, message: "there's no column called {column}" }
   })
 
-  while reader.next() {
+  while next_row(edit reader) {
     // A spreadsheet saves a blank row as a line of commas.
     if reader.row.all(cell => shows_nothing(cell)) { continue }
 
@@ -161,4 +171,17 @@ fn read_rows(text: Str, columns: [Str], handle: fn([Text]) fails BadRow) {
 
     handle(cells) catch bad { fail Invalid { line: reader.line, message: bad.message } }
   }
+}
+
+// Two stray quotes, such as ditto marks, make one cell of all the rows between them.
+fn next_row(edit reader: csv.Reader) -> Bool {
+  if not reader.next() { return false }
+  if reader.row.any(cell => cell.has(',') and (cell.has('\n') or cell.has('\r'))) {
+    fail Invalid {
+      line: reader.line,
+      message: "a cell has both a comma and a line break, so a stray quote may be hiding rows",
+    }
+  }
+
+  true
 }
