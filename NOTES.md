@@ -48,6 +48,8 @@
   one character or two. That goes for headers too, and a row with nothing left is skipped as blank.
 - Control characters (U+0000 to U+001F and U+007F to U+009F) are among the marks that are dropped,
   except U+0009 to U+000D and U+0085, which count as spaces.
+- A heading may have a line break, unless a later line of the header would be read as a valid row.
+  Then stray quotes are hiding that row, so the file is refused even though the cell has no comma.
 - Vehicles are compared in capitals, so `ab12` and `AB12` are one vehicle. In a gantry's name,
   capitals matter. `AB12`, `AB 12` and `AB-12` are different vehicles, each with its own cap.
 - A trip with one sighting costs nothing. If its gantry is unknown, it goes to review.

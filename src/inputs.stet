@@ -153,6 +153,12 @@ fn read_rows(text: Str, columns: [Str], handle: fn([Text]) fails BadRow) {
       else fail Invalid { line: none, message: "there's no column called {column}" }
   })
 
+  // A stray quote in the last heading can close in the first cell of a row, with no comma between.
+  // Below the header, that gives a row too many cells.
+  if later_lines(headings).any(line => reads_as_row(line, positions, handle)) {
+    fail Invalid { line: reader.line, message: "a stray quote has joined a row to the header" }
+  }
+
   while next_row(edit reader) {
     // A spreadsheet saves a blank row as a line of commas.
     if reader.row.all(cell => shows_nothing(cell)) { continue }
@@ -183,5 +189,18 @@ fn next_row(edit reader: csv.Reader) -> Bool {
     }
   }
 
+  true
+}
+
+// The cells on each line of a header but its first, less any commas inside them.
+fn later_lines(headings: [Text]) -> List<List<Text>> {
+  joined = headings.map(name => name.replace(",", " ")).join(",")
+  (_, some(later)) = joined.cut('\n') else return []
+  later.lines().map(line => line.split(',').map(as_shown))
+}
+
+fn reads_as_row(line: [Text], positions: [Int], handle: fn([Text]) fails BadRow) -> Bool {
+  if positions.any(position => position >= line.size or line[position].is_empty()) { return false }
+  handle(positions.map(position => line[position])) catch _ { return false }
   true
 }

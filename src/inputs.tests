@@ -253,6 +253,11 @@ test "a heading may be wrapped, with as many columns after it as a row would nee
   expect read_passages(text) == sightings("A 08:00:00")
 }
 
+test "a row that stray quotes have joined to the header is refused" {
+  text = "vehicle,day,charged,\"note\nCAR1\",2027-01-04,3.50,{each("wet", `"wet, dark"`)}\n"
+  expect read_billed(text) fails Invalid { line: 1, .. }
+}
+
 test "U+0085, U+2028 and U+2029 are refused in the header alone" {
   (text, odd) = (file_with_notes(1), each("\u{85}", "\u{2028}", "\u{2029}"))
   expect refused_line("\n" + text.replace("gantry", "gantry{odd}")) == 2
