@@ -399,6 +399,7 @@ test "a row that isn't UTF-8 is invalid data, and the message gives its line" wi
     (name, good) = each(
       ("late.csv", "vehicle,gantry,time\r\nÖL,PORT,2027-01-04T08:00:00Z\r\n"),
       ("caps.csv", "vehicle,cap\n*,8\n"),
+      ("caps.csv", "vehicle,cap\r*,8\r"),
       ("network.csv", "from,to,min_seconds,prices\n\n"),
     )
 
