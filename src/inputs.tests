@@ -264,6 +264,37 @@ test "U+0085, U+2028 and U+2029 are refused in the header alone" {
   expect read_as_each_kind(text.replace("wet", "\"a,{odd}b\"")) == read_as_each_kind(text)
 }
 
+test "every fault is given its line, however the lines before it end" (seed: u32) {
+  var rng = random.new(seed)
+  ends: List<Str> = each(["\n"], ["\r\n"], ["\r"], ["\n", "\r\n", "\r"])
+  passage = "CAR,A,2027-01-05T08:00:00Z"
+  var lines: List<Text> = ["vehicle,gantry,time,note"]
+  for _ in 0..rng.below(6) {
+    match rng.below(4) {
+      0 => lines.push("{passage},wet")
+      1 => lines += ["{passage},\"checked", "by hand\""]
+      // Among mixed ends, an empty line could turn a CR and an LF into one CR LF.
+      2 if ends.size == 1 => lines.push("")
+      else => lines.push(",,,")
+    }
+  }
+
+  before = lines.map(line => "{line}{ends[rng.below(ends.size)]}").join("")
+  latin_1: [u8; 1] = [0xd6]
+  expect refused_line(concat([before, latin_1])) == lines.size + 1
+  for fault in [
+    "CAR,A,noon,",
+    "CAR,,noon,",
+    "CAR",
+    "{passage},\"",
+    "{passage},5\"",
+    "{passage},\"a\"b",
+    "{passage},\"a{ends[0]}b,c\"",
+  ] {
+    expect refused_line("{before}{fault}{ends[0]}{passage},dry") == lines.size + 1
+  }
+}
+
 fn refused_line(passages_file: [u8]) -> Int? {
   _ = read_passages(decode(passages_file)) catch invalid { return invalid.line }
   none
