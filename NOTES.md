@@ -4,6 +4,8 @@
 1. Is the trip fee meant to count toward the daily cap? It does, since nobody may pay more than their
    cap for a day. So a trip that begins after the cap is reached has a fee row that charges 0.00.
    If staff's spreadsheet added the fee after the cap, these bills are lower than theirs.
+2. Should a file whose lines end in a bare CR be billed? It is, since every message has to give the
+   right line in such a file, and refusing it at its first CR would only ever name line 1.
 
 ## Rules that must always hold
 1. Nobody pays more than their cap for a day, fees included.
@@ -50,6 +52,7 @@
   except U+0009 to U+000D and U+0085, which count as spaces.
 - A heading may have a line break, unless a later line of the header would be read as a valid row.
   Then stray quotes are hiding that row, so the file is refused even though the cell has no comma.
+- In a message's line number, each LF, CR LF and bare CR ends a line, even inside a quoted cell.
 - Vehicles are compared in capitals, so `ab12` and `AB12` are one vehicle. In a gantry's name,
   capitals matter. `AB12`, `AB 12` and `AB-12` are different vehicles, each with its own cap.
 - A trip with one sighting costs nothing. If its gantry is unknown, it goes to review.

@@ -100,7 +100,8 @@ This report needs `--billed`, and the other reports refuse all three options.
 
 ## The files
 
-Each is CSV in UTF-8, with a header. Columns may be in any order, and others are ignored.
+Each is CSV in UTF-8, with a header. Columns may be in any order, and others are ignored. A line
+may end in LF, CR LF or CR.
 
 | File | Columns | |
 |-|-|-|

@@ -19,9 +19,12 @@ data BadRow { message: Text }
 pub fn decode(contents: [u8]) -> Str {
   if contents.utf8() is some(text) { return text }
   at = contents.find_invalid_utf8() else panic("what isn't UTF-8 has an invalid byte")
-  line = 1 + contents[..at].count(byte => byte == '\n')
+  line = 1 + with_lf_ends(contents[..at].utf8_lossy()).count("\n")
   fail Invalid { line, message: "this line isn't UTF-8 text" }
 }
+
+// A line ends in LF, CR LF or CR, but the CSV reader only counts LFs. In a cell, each is a space.
+fn with_lf_ends(text: Str) -> Text { text.replace("\r\n", "\n").replace("\r", "\n") }
 
 pub fn read_passages(text: Str) -> List<Passage> {
   var read = List<Passage>()
@@ -125,7 +128,7 @@ fn shows_nothing(cell: Str) -> Bool { cell.chars.all(char => char.is_space() or 
 
 // Calls `handle` with each row's cells for these columns, in that order, as shown and not empty.
 fn for_each_row(text: Str, columns: [Str], handle: fn([Text]) fails BadRow) {
-  read_rows(text, columns, handle) catch csv.ParseError(e) {
+  read_rows(with_lf_ends(text), columns, handle) catch csv.ParseError(e) {
     fail Invalid { line: e.line, message: "{e.kind.message()}" }
   }
 }
@@ -182,7 +185,7 @@ fn read_rows(text: Str, columns: [Str], handle: fn([Text]) fails BadRow) {
 // Two stray quotes, such as ditto marks, make one cell of all the rows between them.
 fn next_row(edit reader: csv.Reader) -> Bool {
   if not reader.next() { return false }
-  if reader.row.any(cell => cell.has(',') and (cell.has('\n') or cell.has('\r'))) {
+  if reader.row.any(cell => cell.has(',') and cell.has('\n')) {
     fail Invalid {
       line: reader.line,
       message: "a cell has both a comma and a line break, so a stray quote may be hiding rows",

@@ -235,6 +235,11 @@ test "however its lines end, every row is read or the file is refused" {
   expect is_whole_or_refused(file_with_notes(2, line_end), 2)
 }
 
+test "a file is the same whether its lines end in LF, CR LF or CR" {
+  expect read_as_each_kind(file_with_notes(3, each("\r\n", "\r")))
+    == read_as_each_kind(file_with_notes(3))
+}
+
 test "any cell may have a comma or a line break, but not both" {
   text = file_with_notes(1)
   (name, line) = each(("id", 1), ("note", 1), ("wet", 2))
@@ -255,7 +260,7 @@ test "a heading may be wrapped, with as many columns after it as a row would nee
 
 test "a row that stray quotes have joined to the header is refused" {
   text = "vehicle,day,charged,\"note\nCAR1\",2027-01-04,3.50,{each("wet", `"wet, dark"`)}\n"
-  expect read_billed(text) fails Invalid { line: 1, .. }
+  expect read_billed(text.replace("\n", each("\n", "\r\n", "\r"))) fails Invalid { line: 1, .. }
 }
 
 test "U+0085, U+2028 and U+2029 are refused in the header alone" {
