@@ -1173,3 +1173,69 @@ test "a file whose lines end in U+0085, U+2028 or U+2029 doesn't pass as empty" 
       == refused(1, "p.csv:1: the header has U+0085, U+2028 or U+2029, which can't end a line")
   })
 }
+
+// Until BRIDGE came late, all 3.50 of this trip was Monday's. Now 1.50 of it is Tuesday's.
+fn night_trip(plate: Str) -> Text {
+  "{plate},NORTH,2027-01-04T23:55:00Z\n{plate},BRIDGE,2027-01-05T00:01:00Z\n"
+    + "{plate},SOUTH,2027-01-05T00:05:00Z\n"
+}
+
+// This costs 2.00.
+fn noon_trip(plate: Str, day: Str) -> Text {
+  "{plate},NORTH,2027-01-{day}T12:00:00Z\n{plate},BRIDGE,2027-01-{day}T12:03:00Z\n"
+}
+
+// Neither the billed rows nor the passages have a header.
+fn adjust_since(day: Str, sent: [Str], seen: [Text], options: Str = in_utc) -> CommandResult {
+  write_file("sent.csv", "vehicle,day,charged\n" + sent.join("\n"))
+  write_file("p.csv", "vehicle,gantry,time\n" + seen.join(""))
+  run_command("{options} --report adjustments --billed sent.csv --since {day} p.csv")
+}
+
+test "a link that moved into the --since day is held, until an earlier --since settles it"
+    with scenarios {
+  with_tool(() => {
+    sent = ["CAR1,2027-01-04,3.50", "CAR2,2027-01-04,2.00", "CAR3,2027-01-04,3.50"]
+    seen = [
+      night_trip("CAR1"),
+      night_trip("CAR2"),
+      noon_trip("CAR3", "04"),
+      noon_trip("CAR3", "05"),
+    ]
+    expect adjust_since("2027-01-05", sent, seen) == adjusted(
+      [
+        "CAR1,2027-01-05,0.00,1.50,held,0.00",
+        "CAR2,2027-01-05,0.00,1.50,debit,1.50",
+        "CAR3,2027-01-05,0.00,2.00,debit,2.00",
+      ],
+      "3.50 debited, 0.00 credited, 1.50 held, 0 gaps",
+    )
+
+    expect adjust_since("2027-01-04", sent[..1], seen[..1]) == adjusted(
+      ["CAR1,2027-01-04,3.50,2.00,credit,-1.50", "CAR1,2027-01-05,0.00,1.50,debit,1.50"],
+      "1.50 debited, 1.50 credited, 0.00 held, 0 gaps",
+    )
+  })
+}
+
+test "a debit for the --since day is held in full, and still counts toward --min-debit"
+    with scenarios {
+  with_tool(() => {
+    sent = [
+      "CAR1,2027-01-04,3.50", "CAR2,2027-01-04,3.50", "CAR2,2027-01-05,2.00",
+      "CAR3,2027-01-04,3.50", "CAR4,2027-01-04,3.50", "CAR4,2027-01-04,-1.50",
+    ]
+    seen = ["CAR1", "CAR2", "CAR3", "CAR4"].map(night_trip)
+      + [noon_trip("CAR1", "06"), noon_trip("CAR3", "05"), noon_trip("CAR4", "05")]
+    expect adjust_since("2027-01-05", sent, seen, "{in_utc} --min-debit 3.00") == adjusted(
+      [
+        "CAR1,2027-01-05,0.00,1.50,held,0.00",
+        "CAR1,2027-01-06,0.00,2.00,debit,2.00",
+        "CAR2,2027-01-05,2.00,1.50,credit,-0.50",
+        "CAR3,2027-01-05,0.00,3.50,held,0.00",
+        "CAR4,2027-01-05,0.00,3.50,debit,3.50",
+      ],
+      "5.50 debited, 0.50 credited, 5.00 held, 0 gaps",
+    )
+  })
+}
