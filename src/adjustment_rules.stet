@@ -73,6 +73,44 @@ pub spec fn settles(adjusted: Adjustments, bill: Bill, sent: [billed.Row], since
   }
 }
 
+// These are the positions of one trip's first and last items, whose times the trips report shows.
+pub spec fn spans_trip(items: [Item], first: Int, last: Int) -> Bool {
+  0 <= first <= last < items.size
+    and items[last].stretch.trip == items[first].stretch.trip
+    and every at, item in items {
+      if item.stretch.trip == items[first].stretch.trip { first <= at <= last }
+    }
+}
+
+// One of the trips begins before the first day that's compared, and ends on or after it.
+pub spec fn has_night_trip(items: [Item], terms: Terms) -> Bool {
+  any first: Int, last: Int {
+    spans_trip(items, first, last)
+      and terms.zone.to_local(items[first].stretch.entered).date < terms.since
+      and terms.zone.to_local(items[last].stretch.exited).date >= terms.since
+  }
+}
+
+// After such a trip, a debit for that day never leaves the vehicle having paid more than is due for
+// that day and the one before together.
+pub spec fn overcharges_no_night_trip(
+  adjusted: Adjustments,
+  bill: Bill,
+  sent: [billed.Row],
+  terms: Terms,
+) -> Bool {
+  day_before = terms.since.plus_days(-1) else return true
+  every vehicle, items in bill {
+    debit = adjusted_on(adjusted, vehicle, terms.since)
+    if debit > 0 and has_night_trip(items, terms) {
+      billed.billed_on(sent, vehicle, day_before)
+          + billed.billed_on(sent, vehicle, terms.since)
+          + debit
+        <= due_on(bill, vehicle, day_before) + due_on(bill, vehicle, terms.since)
+    }
+  }
+}
+
 pub spec fn includes(resent: [billed.Row], sent: [billed.Row], adjusted: Adjustments) -> Bool {
   every vehicle: Text, day: Date {
     billed.billed_on(resent, vehicle, day)

@@ -12,8 +12,8 @@ import ./totals
 
 pub type MinDebit = Money where it >= 0, "can't be negative"
 
-// Days before `since` are left alone.
-pub data Terms { since: Date, min_debit: MinDebit }
+// Days before `since`, by the clocks of `zone`, are left alone.
+pub data Terms { since: Date, zone: Zone, min_debit: MinDebit }
 
 // A debit that's `held` is too small to collect yet.
 pub type Status = debit | credit | held
@@ -52,6 +52,7 @@ pub fn work_out(
   }
 
   claim if succeeds { settles(result, bill, sent, terms.since) }
+  claim if succeeds { overcharges_no_night_trip(result, bill, sent, terms) }
 
   // It's refused just when a file seems to be missing, or the amounts are too large.
   claim if fails :too_large { billed.is_vast(sent) }

@@ -2,6 +2,7 @@
 // traffic on a model road, the files that describe it, and the reports that they should give.
 import random { Rng }
 import zone
+import ./helpers
 import ./model { World, amount_text }
 
 data Sighting { vehicle: Text, tick: Int, gantry: Text }
@@ -393,6 +394,19 @@ fn compare(bill: [Line], round: Round) -> List<Compared> {
   compared
 }
 
+// One of the vehicle's trips runs into the `since` day, and it was billed too much the day before.
+fn Traffic.waits_for_day_before(self, bill: [Line], round: Round, vehicle: Str) -> Bool {
+  lines = bill.filter(line => line.vehicle == vehicle)
+  runs_into_it = lines.group_by(line => line.trip).any((_, trip) => {
+    @on_the_clock("%F", trip[0].entered) < round.since
+      and @on_the_clock("%F", trip[trip.size - 1].exited) >= round.since
+  })
+
+  day = zone.format("%F", helpers.moment("{round.since}T00:00:00Z") - 24h)
+  billed = round.sent.filter(row => row.vehicle == vehicle and row.day == day).sum(row => row.cents)
+  runs_into_it and billed > lines.filter(line => line.day == day).sum(line => line.charged)
+}
+
 // The adjustments report and its summary, or no report and why it's refused.
 pub fn Traffic.expected_adjustments(self, round: Round) -> (Text, Text) {
   bill = @bill()
@@ -419,6 +433,9 @@ pub fn Traffic.expected_adjustments(self, round: Round) -> (Text, Text) {
       .filter(other => other.vehicle == one.vehicle)
       .map(other => other.due - other.billed)
     is_held = own.all(cents => cents >= 0) and own.sum() < round.min_debit
+      or one.day == round.since
+        and one.due > one.billed
+        and @waits_for_day_before(bill, round, one.vehicle)
     status = if is_held { "held" } else if one.due > one.billed { "debit" } else { "credit" }
     charged = signed_text(if is_held { 0 } else { one.due - one.billed })
     lines.push(

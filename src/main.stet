@@ -113,6 +113,7 @@ fn run(options: Options, local: Zone) {
 fn print_adjustments(options: Options, take arrived: List<Passage>, tariff: Tariff) -> Text {
   terms = adjustments.Terms {
     since: options.since else first_day,
+    zone: tariff.road.zone,
     min_debit: options.min_debit else 0,
   }
 
