@@ -33,6 +33,8 @@
 16. Without `--trip-fee`, or with 0.00, there are no fee rows, and no report or summary is affected.
 17. Names that differ only in characters that are dropped are one vehicle or gantry, in every file.
 18. Stray quotes never hide a row: it is read, or the run is refused.
+19. Where a trip runs into the `--since` day, a debit for that day never leaves its vehicle having
+    paid more than is due for that day and the one before together.
 
 ## Other rules
 - Overlaps are decided for all links at once, from the routes as they were inferred, and before the
@@ -76,7 +78,8 @@
 - A name that a spreadsheet would run as a formula is printed with a `'` before it.
 - In a billed file, a name is read as in the other files, less any `'` that a report put there.
 - Two billed files with the same bytes are accepted if their rows from `--since` on are all 0.00.
-  Otherwise they're refused, even if they're two real rounds.
+  Otherwise they're refused, even if they're two real rounds. If they're accepted, their rows for the
+  day before `--since` count twice, which can hold a debit.
 - Any passage shows that its local day was given, even a reread or one at an unknown gantry.
 - A vehicle's adjustments follow its rows in the days report, which aren't in order of date if the
   clocks went back over midnight. A day that was only billed comes before the first later day.

@@ -84,7 +84,12 @@ come late:
 - With `--min-debit AMOUNT`, if a vehicle has no credit, and its debits over all days add up to less
   than that, each is `held`. It charges 0.00, and comes up again next time.
 - `--since DAY` leaves earlier days alone. Their passages are still rated, and their billed rows
-  have to be valid, but they aren't compared, refused or counted in the summary.
+  have to be valid, but they get no row, cause no other refusal and aren't counted in the summary.
+- A late passage can move a link over midnight, so a debit for the `--since` day may already have been
+  paid. It's `held` in full, whatever `--min-debit` is, if one of the vehicle's trips begins before
+  that day and ends on or after it, by the times in the trips report, and the vehicle was billed more
+  than is due for the day before. It still counts toward reaching `--min-debit`. **To settle it, run
+  again with an earlier `--since`,** which also credits the day before.
 - A billed vehicle with no passages is credited in full, as when a misread plate was corrected.
 
 So that a forgotten or doubled file doesn't refund everyone, it exits with 1 and prints no report if:
@@ -208,7 +213,9 @@ that's about to be printed. `stet prove --list-claims` has the exact words.
 - **Adjustments.** A vehicle has an adjustment for a day just when its billed rows don't add up to
   what's due, and it has both amounts and the right status. Billed plus the adjustment is exactly
   what's due, or is less and marked as held, so it's never above the cap. The same run again, with
-  those adjustments among its billed rows, charges and credits nothing.
+  those adjustments among its billed rows, charges and credits nothing. If a trip begins before the
+  `--since` day and ends on or after it, a debit for that day never takes the vehicle's billed rows
+  for that day and the one before above what's due for both together.
 - **Missing files.** Adjustments are refused if a vehicle's billed rows for a day add up to less than
   zero, or to more than zero on a day with no passage or item of any vehicle. Once the files are read
   and none is doubled, the only other refusal is for amounts that are too large to add up.
@@ -218,8 +225,8 @@ that's about to be printed. `stet prove --list-claims` has the exact words.
   first of a gantry's rereads. So a wrong clock can still bill a link twice, within one part of a
   trip or in two trips, with nothing for review.
 - **Days before `--since`, and files that weren't given.** The rules for adjustments and missing
-  files cover only the days from `--since` on, and the rows that were given. If a late passage moves
-  a link over midnight into the `--since` day, it's charged again, and the first charge stays.
+  files cover only the days from `--since` on, and the rows that were given. The day before is only
+  used to decide a hold, so an earlier day that was billed too much stays that way.
 - **Stet's own libraries,** which are taken at their word. That includes each zone's clock changes,
   which are built into the program, so they can go out of date.
 - **Whether a run finishes,** or how soon.

@@ -41,12 +41,16 @@ pub spec fn is_too_small(days: Map<Date, Adjustment>, min_debit: MinDebit) -> Bo
     and days.values().sum(row => row.due.units - row.billed.units) < min_debit.units
 }
 
-pub spec fn has_right_statuses(days: Map<Date, Adjustment>, min_debit: MinDebit) -> Bool {
-  every _, row in days {
+pub spec fn has_right_statuses(
+  days: Map<Date, Adjustment>,
+  terms: Terms,
+  is_prepaid: Bool,
+) -> Bool {
+  every day, row in days {
     row.status
       == if row.due < row.billed {
         :credit
-      } else if is_too_small(days, min_debit) {
+      } else if is_too_small(days, terms.min_debit) or is_prepaid and day == terms.since {
         :held
       } else {
         :debit
@@ -91,7 +95,15 @@ pub spec fn has_night_trip(items: [Item], terms: Terms) -> Bool {
   }
 }
 
-// After such a trip, a debit for that day never leaves the vehicle having paid more than is due for
+// The vehicle has a night trip, and was billed more than is due for the day before `since`.
+pub spec fn may_have_prepaid(bill: Bill, sent: [billed.Row], terms: Terms, vehicle: Str) -> Bool {
+  terms.since.plus_days(-1) is some(day_before)
+    and bill.get(vehicle) is some(items)
+    and has_night_trip(items, terms)
+    and billed.billed_on(sent, vehicle, day_before) > due_on(bill, vehicle, day_before)
+}
+
+// After a night trip, a debit for `since` never leaves the vehicle having paid more than is due for
 // that day and the one before together.
 pub spec fn overcharges_no_night_trip(
   adjusted: Adjustments,

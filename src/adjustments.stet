@@ -15,7 +15,7 @@ pub type MinDebit = Money where it >= 0, "can't be negative"
 // Days before `since`, by the clocks of `zone`, are left alone.
 pub data Terms { since: Date, zone: Zone, min_debit: MinDebit }
 
-// A debit that's `held` is too small to collect yet.
+// A debit that's `held` is too small to collect yet, or may be on the bill for the day before.
 pub type Status = debit | credit | held
 
 pub data Adjustment { billed: Money, due: Money, status: Status }
@@ -48,7 +48,9 @@ pub fn work_out(
 ) -> Adjustments {
   claim if succeeds { lists_the_differences(result, bill, sent, terms.since) }
   claim if succeeds {
-    every _, days in result { has_right_statuses(days, terms.min_debit) }
+    every vehicle, days in result {
+      has_right_statuses(days, terms, may_have_prepaid(bill, sent, terms, vehicle))
+    }
   }
 
   claim if succeeds { settles(result, bill, sent, terms.since) }
@@ -70,7 +72,7 @@ pub fn work_out(
 
   sums = billed.add_up(sent, terms.since)
   billed.check(sums, passage_days.union(item_days(bill)))
-  compare(bill, sums, terms)
+  compare(bill, sums, prepaid_vehicles(bill, sent, terms), terms)
 }
 
 pub proof fn nobody_is_adjusted_above_the_cap(
@@ -113,7 +115,7 @@ pub proof fn running_again_charges_nothing(
   }
 }
 
-fn compare(bill: Bill, sums: Billed, terms: Terms) -> Adjustments {
+fn compare(bill: Bill, sums: Billed, prepaid: Set<Text>, terms: Terms) -> Adjustments {
   claim every vehicle: Text, day: Date {
     shows(
       row_on(result, vehicle, day),
@@ -123,12 +125,12 @@ fn compare(bill: Bill, sums: Billed, terms: Terms) -> Adjustments {
     )
   }
 
-  claim every _, days in result { has_right_statuses(days, terms.min_debit) }
+  claim every vehicle, days in result { has_right_statuses(days, terms, prepaid.has(vehicle)) }
 
   vehicles = vehicles_of(bill, sums)
   var adjustments = Adjustments()
   for at, vehicle in vehicles {
-    invariant every _, days in adjustments { has_right_statuses(days, terms.min_debit) }
+    invariant every done, days in adjustments { has_right_statuses(days, terms, prepaid.has(done)) }
     invariant every done, _ in adjustments { vehicles[..at].has(done) }
     invariant every done: Text, day: Date {
       if vehicles[..at].has(done) {
@@ -142,10 +144,46 @@ fn compare(bill: Bill, sums: Billed, terms: Terms) -> Adjustments {
     }
 
     days = differences(bill.get(vehicle) else [], sums.get(vehicle) else Map(), terms.since)
-    if not days.is_empty() { adjustments[vehicle] = with_holds(days, terms.min_debit) }
+    if not days.is_empty() {
+      adjustments[vehicle] = with_holds(days, terms, prepaid.has(vehicle))
+    }
   }
 
   adjustments
+}
+
+// A late passage can move a link over midnight into `since`. The day before gets no credit for it,
+// so these vehicles could pay for it twice.
+fn prepaid_vehicles(bill: Bill, sent: [billed.Row], terms: Terms) -> Set<Text> {
+  claim every vehicle: Text {
+    result.has(vehicle) == may_have_prepaid(bill, sent, terms, vehicle)
+  }
+
+  var prepaid = Set<Text>()
+  day_before = terms.since.plus_days(-1) else return prepaid
+  billed_cents = billed.cents_on(sent, day_before)
+  for vehicle, items in bill {
+    invariant every done: Text {
+      prepaid.has(done) == (not _rest.has(done) and may_have_prepaid(bill, sent, terms, done))
+    }
+
+    due = items.sum(item => if item.day == day_before { item.charged.units } else { 0 })
+    if (billed_cents.get(vehicle) else 0) > due and drives_into_since(items, terms) {
+      prepaid.add(vehicle)
+    }
+  }
+
+  prepaid
+}
+
+fn drives_into_since(items: [Item], terms: Terms) -> Bool {
+  claim result == has_night_trip(items, terms)
+
+  totals.by(items, item => item.stretch.trip).any((_, trip) => {
+    begins = terms.zone.to_local(items[trip.first].stretch.entered).date
+    ends = terms.zone.to_local(items[trip.last].stretch.exited).date
+    begins < terms.since <= ends
+  })
 }
 
 fn item_days(bill: Bill) -> Set<Date> {
@@ -222,20 +260,27 @@ fn differences(
   days
 }
 
-// Holds all of one vehicle's debits, or none of them.
-fn with_holds(take days: Map<Date, Adjustment>, min_debit: MinDebit) -> Map<Date, Adjustment> {
+// Holds all of one vehicle's debits if they're too small, and its debit for `since` if it may have
+// been paid the day before.
+fn with_holds(
+  take days: Map<Date, Adjustment>,
+  terms: Terms,
+  is_prepaid: Bool,
+) -> Map<Date, Adjustment> {
   proved require every _, adjustment in days {
     adjustment.due != adjustment.billed
       and adjustment.status == if adjustment.due > adjustment.billed { :debit } else { :credit }
   }
 
   claim have_same_amounts(result, old days)
-  claim has_right_statuses(result, min_debit)
+  claim has_right_statuses(result, terms, is_prepaid)
 
   is_too_small = days.all((_, adjustment) => adjustment.status is :debit)
-    and days.values().sum(adjustment => adjustment.charged()) < min_debit
-  if is_too_small {
-    for _, edit adjustment in days { adjustment.status = :held }
+    and days.values().sum(adjustment => adjustment.charged()) < terms.min_debit
+  for day, edit adjustment in days {
+    if adjustment.status is :debit and (is_too_small or is_prepaid and day == terms.since) {
+      adjustment.status = :held
+    }
   }
 
   days

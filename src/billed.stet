@@ -56,6 +56,24 @@ pub fn add_up(rows: [Row], since: Date) -> Billed {
   billed
 }
 
+// What each vehicle was billed for one day, in cents. Unlike `add_up`, this refuses no sum.
+pub fn cents_on(rows: [Row], day: Date) -> Map<Text, i128> {
+  claim every vehicle: Text {
+    (result.get(vehicle) else 0) == billed_on(rows, vehicle, day)
+  }
+
+  var cents = Map<Text, i128>()
+  for at, row in rows {
+    invariant every vehicle: Text {
+      (cents.get(vehicle) else 0) == billed_on(rows[..at], vehicle, day)
+    }
+
+    if row.day == day { cents.get_or_insert(row.vehicle, 0) += row.charged.units }
+  }
+
+  cents
+}
+
 // `traffic` has each day on which any vehicle has a passage or an item.
 pub fn check(billed: Billed, traffic: Set<Date>) {
   claim never fails :too_large

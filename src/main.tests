@@ -1239,3 +1239,30 @@ test "a debit for the --since day is held in full, and still counts toward --min
     )
   })
 }
+
+test "a trip runs into the --since day by its first and last times, on the road's clocks"
+    with scenarios {
+  with_tool(() => {
+    (begins, ends, status) = each(
+      ("04T23:57:00", "05T00:00:00", "held,0.00"),
+      ("04T23:59:59", "05T00:00:01", "held,0.00"),  // This is only a gap for review.
+      ("04T23:57:00", "04T23:59:59", "debit,2.00"),
+      ("05T00:00:00", "05T00:00:01", "debit,2.00"),
+    )
+
+    night = "CAR1,NORTH,2027-01-{begins}+01:00\nCAR1,BRIDGE,2027-01-{ends}+01:00\n"
+    result =
+      adjust_since("2027-01-05", ["CAR1,2027-01-04,2.01"], [night, noon_trip("CAR1", "05")], tariff)
+    expect result.stdout.lines()[1..] == ["CAR1,2027-01-05,0.00,2.00,{status}"]
+  })
+}
+
+test "the day before --since is never refused, however much or little it was billed"
+    with scenarios {
+  with_tool(() => {
+    (sign, status) = each(("", "held,0.00"), ("-", "debit,1.50"))
+    row = "CAR1,2027-01-04,{sign}92233720368547758.07"
+    expect adjust_since("2027-01-05", [row, row], [night_trip("CAR1")]).stdout.lines()[1..]
+      == ["CAR1,2027-01-05,0.00,1.50,{status}"]
+  })
+}

@@ -168,3 +168,16 @@ unpaid = {day for day in paid.keys() | day_charges.keys() if paid[day] != day_ch
 assert unpaid == {tuple(line.split(",")[:2]) for line in held}, "a day is neither settled nor held"
 assert all(paid[day] < day_charges[day] for day in unpaid), "a credit was held"
 assert rate("adjustments", *options, "sorted.csv").splitlines()[1:] == held, "a rerun charged again"
+
+# A bill goes out without the passages just after midnight, and is adjusted from that day only.
+MONDAY, TUESDAY = "2027-01-04", "2027-01-05"
+write("so_far.csv", "vehicle,gantry,time", [line for line in lines if f"{TUESDAY}T00:00" not in line])
+sent = Counter(add_up(save("sent.csv", rate("days", "so_far.csv")), "charged", "vehicle", "day"))
+adjustments = rate("adjustments", "--billed", "sent.csv", "--since", TUESDAY, "sorted.csv")
+assert ",held," in adjustments, "some links should have moved over midnight"
+charged, due = Counter(add_up(adjustments, "charged", "vehicle", "day")), Counter(day_charges)
+for trip in csv.DictReader(io.StringIO(trips)):
+    monday, tuesday = (trip["vehicle"], MONDAY), (trip["vehicle"], TUESDAY)
+    if trip["entered"][:10] < TUESDAY <= trip["exited"][:10] and charged[tuesday] > 0:
+        in_all = sent[monday] + sent[tuesday] + charged[tuesday]
+        assert in_all <= due[monday] + due[tuesday], "a link that moved was charged twice"

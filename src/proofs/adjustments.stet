@@ -1,7 +1,8 @@
 part of adjustments
 
-// A vehicle only has a row the second time if it was held the first time. Then none of its days
-// were charged, so its debits are the same, and are still too small.
+// A vehicle only has a row the second time if it was held the first time. If its debits were too
+// small, none of its days were charged, so they still are. If it may have prepaid, it still may,
+// since the day before got no row.
 proof fn what_is_left_is_held(
   bill: Bill,
   sent: [billed.Row],
@@ -14,15 +15,25 @@ proof fn what_is_left_is_held(
 ) {
   require lists_the_differences(first, bill, sent, terms.since)
   require lists_the_differences(second, bill, resent, terms.since)
-  require every _, days in first { has_right_statuses(days, terms.min_debit) }
-  require every _, days in second { has_right_statuses(days, terms.min_debit) }
+  require every own, days in first {
+    has_right_statuses(days, terms, may_have_prepaid(bill, sent, terms, own))
+  }
+
+  require every own, days in second {
+    has_right_statuses(days, terms, may_have_prepaid(bill, resent, terms, own))
+  }
+
   require includes(resent, sent, first)
 
   claim adjusted_on(second, vehicle, day) == 0
 
   if row_on(second, vehicle, day) is not none {
     prove row_on(first, vehicle, day)?.status == :held
-    same_amounts_are_as_small(first[vehicle], second[vehicle], terms.min_debit)
+    if is_too_small(first[vehicle], terms.min_debit) {
+      same_amounts_are_as_small(first[vehicle], second[vehicle], terms.min_debit)
+    } else {
+      prove may_have_prepaid(bill, resent, terms, vehicle)
+    }
   }
 }
 
