@@ -1,10 +1,7 @@
 # Notes
 
 ## Open questions about the spec
-1. Is the trip fee meant to count toward the daily cap? It does, since nobody may pay more than their
-   cap for a day. So a trip that begins after the cap is reached has a fee row that charges 0.00.
-   If staff's spreadsheet added the fee after the cap, these bills are lower than theirs.
-2. Should a file whose lines end in a bare CR be billed? It is, since every message has to give the
+1. Should a file whose lines end in a bare CR be billed? It is, since every message has to give the
    right line in such a file, and refusing it at its first CR would only ever name line 1.
 
 ## Rules that must always hold

@@ -153,12 +153,20 @@ header has U+0085, U+2028 or U+2029, since those don't end a line.
 - A trip that a long silence splits in two pays two fees, if each half has a link.
 - A vehicle that leaves the road and joins it again within the pause looks like one that gantries
   missed, so it pays for an inferred route. A shorter `--pause` makes that rarer.
+- A stop longer than the pause is billed as driving if a long way round fits it.
+- Beating a minimum time can bill a dearer route or go to review, so minimums should be below
+  anything that's really driven.
+- Plates are taken as written: a mistyped cap, lost leading zeros and a word like `NOREAD` go
+  unnoticed.
 - Routes are compared before the cap. So a link may be timed for a lower price after midnight and
   be charged, when the cap would have made it free before midnight.
 - A file needs no final line break. So one that was cut short is billed as it is, if its last row
   still makes sense, as when a cap of `20.00` became `2`.
 - The program can't tell when only some of a day's passages or bills were given. Missing passages
   may be refunded, and a missing bill is charged again.
+- The hold on the `--since` day needs the earlier day's bill and passages. `--since` can still refund
+  a link or fee that moved to the day before.
+- A bill with a wrong date needs its day corrected in the saved report before adjusting.
 - A doubled bill is only noticed by its bytes. One that's given as both its items and its days
   report, or that was saved again by a spreadsheet, counts twice.
 - Adjustments go by the network, caps and options of this run. If those have changed since the bill
@@ -232,8 +240,8 @@ that's about to be printed. `stet prove --list-claims` has the exact words.
 - **Whether a run finishes,** or how soon.
 
 **Only tested:**
-- reading the files and the options, including which spellings are one plate or gantry, and handing
-  them to the proved code
+- reading the files and the options, including which spellings are one plate or gantry, that stray
+  quotes hide no row and which line a message names, and handing them to the proved code
 - writing the reports, and adding up the summary line
 - that a saved report reads back as the same vehicles and amounts
 - noticing that a billed file is doubled
@@ -243,8 +251,8 @@ that's about to be printed. `stet prove --list-claims` has the exact words.
 
 The tests compare all five reports with a slow model of the whole command, on small random roads,
 across midnight and clock changes, with and without a fee. A script also audits the built program's
-reports against simulated drivers, with a fee and with two rounds of late passages, and another does
-so on a road with a wrong clock.
+reports against simulated drivers, with a fee, two rounds of late passages and `--since`, and another
+does so on a road with a wrong clock.
 
 **Checked at run time:** that a network has no link twice, and that no fastest time is negative.
 Each inferred route is also checked to fit, though that's proved.
