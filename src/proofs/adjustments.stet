@@ -59,7 +59,7 @@ proof fn same_amounts_are_as_small(
   }
 
   sum_by_keys(a)
-  sum_by_keys(b)
+  sum_by_keys(b)  // Now both are sums over the same days, though perhaps in another order.
   permutation_sum(a.keys(), b.keys(), day => difference_on(a, day))
   sum_same(b.keys(), day => difference_on(a, day), day => difference_on(b, day))
 }
