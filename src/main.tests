@@ -10,7 +10,9 @@ const monday_file: [u8] = embed "../example/monday.csv"
 const late_file: [u8] = embed "../example/late.csv"
 const later_file: [u8] = embed "../example/later.csv"
 
-const tariff = "--network network.csv --caps caps.csv --zone Europe/Oslo"
+// The options for the example's network and caps.
+const oslo_options = "--network network.csv --caps caps.csv --zone Europe/Oslo"
+const utc_options = "--network network.csv --caps caps.csv --zone UTC"
 
 fn with_tool(scene: fn()) {
   scenarios.run(
@@ -27,7 +29,46 @@ fn with_tool(scene: fn()) {
   )
 }
 
-const summary = "gantry: 3 vehicles, 12.25 charged, 1 gap for review\n"
+// A road of a test's own. `links` are the rows of its network, and `cap` is every vehicle's.
+data Road { links: Text, cap: Text = "50.00", zone: Text = "UTC" }
+
+// Runs the command with a file for each of `passages`, which are rows with no header.
+fn Road.run(self, passages: [Str], options: Str = "") -> CommandResult {
+  write_file("n.csv", "from,to,min_seconds,prices\n{@links}")
+  write_file("c.csv", "vehicle,cap\n*,{@cap}\n")
+  var command = "--network n.csv --caps c.csv --zone {@zone} {options}"
+  for at, rows in passages {
+    write_file("p{at}.csv", "vehicle,gantry,time\n{rows}")
+    command.add(" p{at}.csv")
+  }
+
+  run_command(command)
+}
+
+// Asks for the adjustments to the report `sent`, which is saved as sent.csv.
+fn Road.adjust(self, sent: Str, passages: [Str], options: Str = "") -> CommandResult {
+  write_file("sent.csv", sent)
+  @run(passages, "--report adjustments {options} --billed sent.csv")
+}
+
+fn rated(stdout: Str, summary_line: Str) -> CommandResult {
+  CommandResult { stdout, stderr: "gantry: {summary_line} for review\n" }
+}
+
+fn adjusted(rows: [Str], summary_line: Str) -> CommandResult {
+  report = "vehicle,day,billed,due,status,charged\n" + rows.map(row => "{row}\n").join("")
+  rated(report, summary_line)
+}
+
+fn refused(exit_code: u8, message: Str) -> CommandResult {
+  CommandResult { exit_code, stderr: "gantry: {message}\n" }
+}
+
+fn doubled(first: Str, second: Str) -> CommandResult {
+  refused(1, "{first} and {second} are the same, so their rows would count twice")
+}
+
+const summary = "3 vehicles, 12.25 charged, 1 gap"
 
 const items = """
   vehicle,trip,day,from,to,entered,exited,kind,reason,price,cap_discount,charged
@@ -45,7 +86,7 @@ const items = """
 test "the example's bill is the same however its files are given" with scenarios {
   with_tool(() => {
     files = each("monday.csv late.csv", "late.csv monday.csv late.csv")
-    expect run_command("{tariff} {files}") == CommandResult { stdout: items, stderr: summary }
+    expect run_command("{oslo_options} {files}") == rated(items, summary)
   })
 }
 
@@ -75,10 +116,10 @@ const review = """
 
 test "the example's trips, days and gaps for review" with scenarios {
   with_tool(() => {
-    command = "{tariff} monday.csv late.csv --report"
-    expect run_command("{command} trips") == CommandResult { stdout: trips, stderr: summary }
-    expect run_command("{command} days") == CommandResult { stdout: days, stderr: summary }
-    expect run_command("{command} review") == CommandResult { stdout: review, stderr: summary }
+    command = "{oslo_options} monday.csv late.csv --report"
+    expect run_command("{command} trips") == rated(trips, summary)
+    expect run_command("{command} days") == rated(days, summary)
+    expect run_command("{command} review") == rated(review, summary)
   })
 }
 
@@ -109,16 +150,8 @@ test "every report is the model's, for random traffic across midnight and clock 
   })
 }
 
-// Runs the command in UTC on these rows, which have no headers.
-fn run_on(links: Str, passages: Str, report: Str = "items", cap: Str = "50.00") -> CommandResult {
-  write_file("n.csv", "from,to,min_seconds,prices\n{links}")
-  write_file("c.csv", "vehicle,cap\n*,{cap}\n")
-  write_file("p.csv", "vehicle,gantry,time\n{passages}")
-  run_command("--network n.csv --caps c.csv --zone UTC --report {report} p.csv")
-}
-
 // B and C are so close that a small error in a clock puts their times the wrong way round.
-const close_gantries = "A,B,120,1.00\nB,C,10,5.00\nC,D,120,1.00\n"
+const close_gantries = Road { links: "A,B,120,1.00\nB,C,10,5.00\nC,D,120,1.00\n" }
 
 const b_is_ahead = """
   CAR,A,2027-01-04T08:00:00Z
@@ -130,23 +163,23 @@ const b_is_ahead = """
 
 test "a link is charged once if its gantries' times are the wrong way round" with scenarios {
   with_tool(() => {
-    expect run_on(close_gantries, b_is_ahead) == CommandResult {
-      stdout: """
-        vehicle,trip,day,from,to,entered,exited,kind,reason,price,cap_discount,charged
-        CAR,1,2027-01-04,A,B,2027-01-04T08:00:00+00:00,2027-01-04T08:02:00+00:00,inferred,,1.00,0.00,1.00
-        CAR,1,2027-01-04,B,C,2027-01-04T08:02:00+00:00,2027-01-04T08:03:00+00:00,inferred,,5.00,0.00,5.00
-        CAR,1,2027-01-04,C,B,2027-01-04T08:03:00+00:00,2027-01-04T08:03:05+00:00,review,no_route,0.00,0.00,0.00
-        CAR,1,2027-01-04,B,C,2027-01-04T08:03:05+00:00,2027-01-04T08:03:15+00:00,review,overlap,0.00,0.00,0.00
-        CAR,1,2027-01-04,C,D,2027-01-04T08:03:15+00:00,2027-01-04T08:06:00+00:00,inferred,,1.00,0.00,1.00
+    itemized = """
+      vehicle,trip,day,from,to,entered,exited,kind,reason,price,cap_discount,charged
+      CAR,1,2027-01-04,A,B,2027-01-04T08:00:00+00:00,2027-01-04T08:02:00+00:00,inferred,,1.00,0.00,1.00
+      CAR,1,2027-01-04,B,C,2027-01-04T08:02:00+00:00,2027-01-04T08:03:00+00:00,inferred,,5.00,0.00,5.00
+      CAR,1,2027-01-04,C,B,2027-01-04T08:03:00+00:00,2027-01-04T08:03:05+00:00,review,no_route,0.00,0.00,0.00
+      CAR,1,2027-01-04,B,C,2027-01-04T08:03:05+00:00,2027-01-04T08:03:15+00:00,review,overlap,0.00,0.00,0.00
+      CAR,1,2027-01-04,C,D,2027-01-04T08:03:15+00:00,2027-01-04T08:06:00+00:00,inferred,,1.00,0.00,1.00
 
-        """,
-      stderr: "gantry: 1 vehicle, 7.00 charged, 2 gaps for review\n",
-    }
+      """
+
+    expect close_gantries.run([b_is_ahead]) == rated(itemized, "1 vehicle, 7.00 charged, 2 gaps")
   })
 }
 
 test "a link is charged once if its gantries' times tie, and sort against the road" with scenarios {
   with_tool(() => {
+    road = Road { links: "S4,S3,120,1.00\nS3,S2,10,5.00\nS2,S1,120,1.00\n" }
     seen = """
       CAR,S1,2027-01-04T08:06:00Z
       CAR,S3,2027-01-04T08:03:00Z
@@ -155,37 +188,37 @@ test "a link is charged once if its gantries' times tie, and sort against the ro
       CAR,S3,2027-01-04T08:03:00Z
       """
 
-    expect run_on("S4,S3,120,1.00\nS3,S2,10,5.00\nS2,S1,120,1.00\n", seen, "review")
-      == CommandResult {
-        stdout: """
-          vehicle,trip,from,to,entered,exited,reason
-          CAR,1,S2,S3,2027-01-04T08:03:00+00:00,2027-01-04T08:03:00+00:00,no_route
-          CAR,1,S3,S2,2027-01-04T08:03:00+00:00,2027-01-04T08:03:10+00:00,overlap
+    for_review = """
+      vehicle,trip,from,to,entered,exited,reason
+      CAR,1,S2,S3,2027-01-04T08:03:00+00:00,2027-01-04T08:03:00+00:00,no_route
+      CAR,1,S3,S2,2027-01-04T08:03:00+00:00,2027-01-04T08:03:10+00:00,overlap
 
-          """,
-        stderr: "gantry: 1 vehicle, 7.00 charged, 2 gaps for review\n",
-      }
+      """
+
+    expect road.run([seen], "--report review")
+      == rated(for_review, "1 vehicle, 7.00 charged, 2 gaps")
   })
 }
 
 test "an overlap uses none of the cap, and the next trip pays for its link" with scenarios {
   with_tool(() => {
+    road = Road { ..close_gantries, cap: "10.00" }
     seen = b_is_ahead + "CAR,A,2027-01-04T17:00:00Z\nCAR,D,2027-01-04T17:06:00Z\n"
 
-    expect run_on(close_gantries, seen, "trips", "10.00") == CommandResult {
-      stdout: """
-        vehicle,trip,from,to,entered,exited,inferred_links,review_gaps,price,cap_discount,charged
-        CAR,1,A,D,2027-01-04T08:00:00+00:00,2027-01-04T08:06:00+00:00,3,2,7.00,0.00,7.00
-        CAR,2,A,D,2027-01-04T17:00:00+00:00,2027-01-04T17:06:00+00:00,3,0,7.00,4.00,3.00
+    by_trip = """
+      vehicle,trip,from,to,entered,exited,inferred_links,review_gaps,price,cap_discount,charged
+      CAR,1,A,D,2027-01-04T08:00:00+00:00,2027-01-04T08:06:00+00:00,3,2,7.00,0.00,7.00
+      CAR,2,A,D,2027-01-04T17:00:00+00:00,2027-01-04T17:06:00+00:00,3,0,7.00,4.00,3.00
 
-        """,
-      stderr: "gantry: 1 vehicle, 10.00 charged, 2 gaps for review\n",
-    }
+      """
+
+    expect road.run([seen], "--report trips") == rated(by_trip, "1 vehicle, 10.00 charged, 2 gaps")
   })
 }
 
 test "an observed link is charged in place of an earlier inferred one" with scenarios {
   with_tool(() => {
+    road = Road { links: close_gantries.links + "D,E,60,2.00\n" }
     seen = """
       CAR,A,2027-01-04T08:00:00Z
       CAR,D,2027-01-04T08:04:30Z
@@ -194,20 +227,19 @@ test "an observed link is charged in place of an earlier inferred one" with scen
       CAR,E,2027-01-04T08:10:00Z
       """
 
-    expect run_on(close_gantries + "D,E,60,2.00\n", seen) == CommandResult {
-      stdout: """
-        vehicle,trip,day,from,to,entered,exited,kind,reason,price,cap_discount,charged
-        CAR,1,2027-01-04,A,B,2027-01-04T08:00:00+00:00,2027-01-04T08:02:00+00:00,inferred,,1.00,0.00,1.00
-        CAR,1,2027-01-04,B,C,2027-01-04T08:02:00+00:00,2027-01-04T08:02:10+00:00,review,overlap,0.00,0.00,0.00
-        CAR,1,2027-01-04,C,D,2027-01-04T08:02:10+00:00,2027-01-04T08:04:30+00:00,inferred,,1.00,0.00,1.00
-        CAR,1,2027-01-04,D,B,2027-01-04T08:04:30+00:00,2027-01-04T08:04:40+00:00,review,no_route,0.00,0.00,0.00
-        CAR,1,2027-01-04,B,C,2027-01-04T08:04:40+00:00,2027-01-04T08:05:00+00:00,observed,,5.00,0.00,5.00
-        CAR,1,2027-01-04,C,D,2027-01-04T08:05:00+00:00,2027-01-04T08:07:00+00:00,review,overlap,0.00,0.00,0.00
-        CAR,1,2027-01-04,D,E,2027-01-04T08:07:00+00:00,2027-01-04T08:10:00+00:00,inferred,,2.00,0.00,2.00
+    itemized = """
+      vehicle,trip,day,from,to,entered,exited,kind,reason,price,cap_discount,charged
+      CAR,1,2027-01-04,A,B,2027-01-04T08:00:00+00:00,2027-01-04T08:02:00+00:00,inferred,,1.00,0.00,1.00
+      CAR,1,2027-01-04,B,C,2027-01-04T08:02:00+00:00,2027-01-04T08:02:10+00:00,review,overlap,0.00,0.00,0.00
+      CAR,1,2027-01-04,C,D,2027-01-04T08:02:10+00:00,2027-01-04T08:04:30+00:00,inferred,,1.00,0.00,1.00
+      CAR,1,2027-01-04,D,B,2027-01-04T08:04:30+00:00,2027-01-04T08:04:40+00:00,review,no_route,0.00,0.00,0.00
+      CAR,1,2027-01-04,B,C,2027-01-04T08:04:40+00:00,2027-01-04T08:05:00+00:00,observed,,5.00,0.00,5.00
+      CAR,1,2027-01-04,C,D,2027-01-04T08:05:00+00:00,2027-01-04T08:07:00+00:00,review,overlap,0.00,0.00,0.00
+      CAR,1,2027-01-04,D,E,2027-01-04T08:07:00+00:00,2027-01-04T08:10:00+00:00,inferred,,2.00,0.00,2.00
 
-        """,
-      stderr: "gantry: 1 vehicle, 9.00 charged, 3 gaps for review\n",
-    }
+      """
+
+    expect road.run([seen]) == rated(itemized, "1 vehicle, 9.00 charged, 3 gaps")
   })
 }
 
@@ -221,15 +253,15 @@ test "an overlap is found across midnight and an unknown gantry" with scenarios 
       CAR,D,2027-01-05T00:03:00Z
       """
 
-    expect run_on(close_gantries, seen, "days") == CommandResult {
-      stdout: """
-        vehicle,day,cap,inferred_links,review_gaps,price,cap_discount,charged
-        CAR,2027-01-04,50.00,2,0,6.00,0.00,6.00
-        CAR,2027-01-05,50.00,1,3,1.00,0.00,1.00
+    by_day = """
+      vehicle,day,cap,inferred_links,review_gaps,price,cap_discount,charged
+      CAR,2027-01-04,50.00,2,0,6.00,0.00,6.00
+      CAR,2027-01-05,50.00,1,3,1.00,0.00,1.00
 
-        """,
-      stderr: "gantry: 1 vehicle, 7.00 charged, 3 gaps for review\n",
-    }
+      """
+
+    expect close_gantries.run([seen], "--report days")
+      == rated(by_day, "1 vehicle, 7.00 charged, 3 gaps")
   })
 }
 
@@ -246,25 +278,25 @@ test "a second drive after a gap is charged if it's observed, but not if inferre
       VAN,C,2027-01-04T08:18:00Z
       """
 
-    expect run_on(close_gantries, seen) == CommandResult {
-      stdout: """
-        vehicle,trip,day,from,to,entered,exited,kind,reason,price,cap_discount,charged
-        CAR,1,2027-01-04,A,B,2027-01-04T08:00:00+00:00,2027-01-04T08:03:00+00:00,observed,,1.00,0.00,1.00
-        CAR,1,2027-01-04,B,A,2027-01-04T08:03:00+00:00,2027-01-04T08:15:00+00:00,review,no_route,0.00,0.00,0.00
-        CAR,1,2027-01-04,A,B,2027-01-04T08:15:00+00:00,2027-01-04T08:18:00+00:00,observed,,1.00,0.00,1.00
-        VAN,1,2027-01-04,A,B,2027-01-04T08:00:00+00:00,2027-01-04T08:03:00+00:00,observed,,1.00,0.00,1.00
-        VAN,1,2027-01-04,B,A,2027-01-04T08:03:00+00:00,2027-01-04T08:15:00+00:00,review,no_route,0.00,0.00,0.00
-        VAN,1,2027-01-04,A,B,2027-01-04T08:15:00+00:00,2027-01-04T08:17:00+00:00,review,overlap,0.00,0.00,0.00
-        VAN,1,2027-01-04,B,C,2027-01-04T08:17:00+00:00,2027-01-04T08:18:00+00:00,inferred,,5.00,0.00,5.00
+    itemized = """
+      vehicle,trip,day,from,to,entered,exited,kind,reason,price,cap_discount,charged
+      CAR,1,2027-01-04,A,B,2027-01-04T08:00:00+00:00,2027-01-04T08:03:00+00:00,observed,,1.00,0.00,1.00
+      CAR,1,2027-01-04,B,A,2027-01-04T08:03:00+00:00,2027-01-04T08:15:00+00:00,review,no_route,0.00,0.00,0.00
+      CAR,1,2027-01-04,A,B,2027-01-04T08:15:00+00:00,2027-01-04T08:18:00+00:00,observed,,1.00,0.00,1.00
+      VAN,1,2027-01-04,A,B,2027-01-04T08:00:00+00:00,2027-01-04T08:03:00+00:00,observed,,1.00,0.00,1.00
+      VAN,1,2027-01-04,B,A,2027-01-04T08:03:00+00:00,2027-01-04T08:15:00+00:00,review,no_route,0.00,0.00,0.00
+      VAN,1,2027-01-04,A,B,2027-01-04T08:15:00+00:00,2027-01-04T08:17:00+00:00,review,overlap,0.00,0.00,0.00
+      VAN,1,2027-01-04,B,C,2027-01-04T08:17:00+00:00,2027-01-04T08:18:00+00:00,inferred,,5.00,0.00,5.00
 
-        """,
-      stderr: "gantry: 2 vehicles, 8.00 charged, 3 gaps for review\n",
-    }
+      """
+
+    expect close_gantries.run([seen]) == rated(itemized, "2 vehicles, 8.00 charged, 3 gaps")
   })
 }
 
 test "every lap of a ring road is charged" with scenarios {
   with_tool(() => {
+    road = Road { links: "A,B,120,1.00\nB,C,120,2.00\nC,A,120,4.00\n" }
     seen = """
       CAR,A,2027-01-04T08:00:00Z
       CAR,C,2027-01-04T08:05:00Z
@@ -272,28 +304,25 @@ test "every lap of a ring road is charged" with scenarios {
       CAR,C,2027-01-04T08:13:00Z
       """
 
-    expect run_on("A,B,120,1.00\nB,C,120,2.00\nC,A,120,4.00\n", seen) == CommandResult {
-      stdout: """
-        vehicle,trip,day,from,to,entered,exited,kind,reason,price,cap_discount,charged
-        CAR,1,2027-01-04,A,B,2027-01-04T08:00:00+00:00,2027-01-04T08:02:00+00:00,inferred,,1.00,0.00,1.00
-        CAR,1,2027-01-04,B,C,2027-01-04T08:02:00+00:00,2027-01-04T08:05:00+00:00,inferred,,2.00,0.00,2.00
-        CAR,1,2027-01-04,C,A,2027-01-04T08:05:00+00:00,2027-01-04T08:08:00+00:00,observed,,4.00,0.00,4.00
-        CAR,1,2027-01-04,A,B,2027-01-04T08:08:00+00:00,2027-01-04T08:10:00+00:00,inferred,,1.00,0.00,1.00
-        CAR,1,2027-01-04,B,C,2027-01-04T08:10:00+00:00,2027-01-04T08:13:00+00:00,inferred,,2.00,0.00,2.00
+    itemized = """
+      vehicle,trip,day,from,to,entered,exited,kind,reason,price,cap_discount,charged
+      CAR,1,2027-01-04,A,B,2027-01-04T08:00:00+00:00,2027-01-04T08:02:00+00:00,inferred,,1.00,0.00,1.00
+      CAR,1,2027-01-04,B,C,2027-01-04T08:02:00+00:00,2027-01-04T08:05:00+00:00,inferred,,2.00,0.00,2.00
+      CAR,1,2027-01-04,C,A,2027-01-04T08:05:00+00:00,2027-01-04T08:08:00+00:00,observed,,4.00,0.00,4.00
+      CAR,1,2027-01-04,A,B,2027-01-04T08:08:00+00:00,2027-01-04T08:10:00+00:00,inferred,,1.00,0.00,1.00
+      CAR,1,2027-01-04,B,C,2027-01-04T08:10:00+00:00,2027-01-04T08:13:00+00:00,inferred,,2.00,0.00,2.00
 
-        """,
-      stderr: "gantry: 1 vehicle, 10.00 charged, 0 gaps for review\n",
-    }
+      """
+
+    expect road.run([seen]) == rated(itemized, "1 vehicle, 10.00 charged, 0 gaps")
   })
 }
 
 test "no passages give an empty bill" with scenarios {
   with_tool(() => {
     write_file("none.csv", "vehicle,gantry,time\n")
-    expect run_command("{tariff} none.csv --report review") == CommandResult {
-      stdout: "vehicle,trip,from,to,entered,exited,reason\n",
-      stderr: "gantry: 0 vehicles, 0.00 charged, 0 gaps for review\n",
-    }
+    expect run_command("{oslo_options} none.csv --report review")
+      == rated("vehicle,trip,from,to,entered,exited,reason\n", "0 vehicles, 0.00 charged, 0 gaps")
   })
 }
 
@@ -314,7 +343,7 @@ test "by default a trip ends after 30 minutes, and a reread is within a minute" 
         """,
     )
 
-    expect run_command("{tariff} edges.csv").stdout.lines()[1..] == [
+    expect run_command("{oslo_options} edges.csv").stdout.lines()[1..] == [
       "PAUSE1,1,2027-01-04,SOUTH,PORT,2027-01-04T09:00:00+01:00,2027-01-04T09:33:00+01:00,observed,,2.00,0.00,2.00",
       "PAUSE2,1,2027-01-04,SOUTH,SOUTH,2027-01-04T09:00:00+01:00,2027-01-04T09:00:00+01:00,lone,,0.00,0.00,0.00",
       "PAUSE2,2,2027-01-04,PORT,PORT,2027-01-04T09:33:00.000001+01:00,2027-01-04T09:33:00.000001+01:00,lone,,0.00,0.00,0.00",
@@ -326,9 +355,10 @@ test "by default a trip ends after 30 minutes, and a reread is within a minute" 
 
 test "the pause and the reread window can be set" with scenarios {
   with_tool(() => {
-    expect run_command("{tariff} monday.csv --pause 10h").stdout
+    expect run_command("{oslo_options} monday.csv --pause 10h").stdout
       .contains("CAR2,1,2027-01-04,SOUTH,PORT")
-    expect run_command("{tariff} monday.csv --reread-window 1s").stdout.contains("same_gantry")
+    expect run_command("{oslo_options} monday.csv --reread-window 1s").stdout
+      .contains("same_gantry")
   })
 }
 
@@ -344,7 +374,7 @@ test "a plate has one bill and one cap, whether its accent is one character or t
           .join(""),
     )
 
-    expect run_command("{tariff} odd.csv --report days").stdout.lines()[1..]
+    expect run_command("{oslo_options} odd.csv --report days").stdout.lines()[1..]
       == ["{one},2027-01-04,1.50,0,0,2.00,0.50,1.50"]
   })
 }
@@ -359,7 +389,7 @@ test "a plate keeps its cap if it's pasted with a no-break space or an invisible
       "vehicle,gantry,time\nAB 12,SOUTH,2027-01-04T08:00:00Z\nAB 12,PORT,2027-01-04T08:04:00Z\n",
     )
 
-    expect run_command("{tariff} odd.csv --report days").stdout.lines()[1..]
+    expect run_command("{oslo_options} odd.csv --report days").stdout.lines()[1..]
       == ["AB 12,2027-01-04,1.50,0,0,2.00,0.50,1.50"]
   })
 }
@@ -367,14 +397,14 @@ test "a plate keeps its cap if it's pasted with a no-break space or an invisible
 test "a name can't run as a spreadsheet's formula" with scenarios {
   with_tool(() => {
     write_file("odd.csv", "vehicle,gantry,time\n=1+1,PORT,2027-01-04T08:00:00Z\n")
-    expect run_command("{tariff} odd.csv").stdout.contains("'=1+1")
+    expect run_command("{oslo_options} odd.csv").stdout.contains("'=1+1")
   })
 }
 
 test "a comma or a quote in a name doesn't shift the columns" with scenarios {
   with_tool(() => {
     write_file("odd.csv", "vehicle,gantry,time\n\"A,\"\"1\",PORT,2027-01-04T08:00:00Z\n")
-    expect run_command("{tariff} odd.csv --report days").stdout.lines()[1..]
+    expect run_command("{oslo_options} odd.csv --report days").stdout.lines()[1..]
       == [`"A,""1",2027-01-04,8.00,0,0,0.00,0.00,0.00`]
   })
 }
@@ -382,15 +412,12 @@ test "a comma or a quote in a name doesn't shift the columns" with scenarios {
 test "bad input prints no bill, and says where it is" with scenarios {
   with_tool(() => {
     write_file("bad.csv", "vehicle,gantry,time\nCAR1,,2027-01-04T08:00:00Z\n")
-    expect run_command("{tariff} monday.csv bad.csv")
-      == CommandResult { exit_code: 1, stderr: "gantry: bad.csv:2: gantry is empty\n" }
-    expect run_command("{tariff} caps.csv") == CommandResult {
-      exit_code: 1,
-      stderr: "gantry: caps.csv: there's no column called gantry\n",
-    }
+    expect run_command("{oslo_options} monday.csv bad.csv")
+      == refused(1, "bad.csv:2: gantry is empty")
+    expect run_command("{oslo_options} caps.csv")
+      == refused(1, "caps.csv: there's no column called gantry")
 
-    expect run_command("{tariff} x.csv")
-      == CommandResult { exit_code: 2, stderr: "gantry: x.csv: no such file or folder\n" }
+    expect run_command("{oslo_options} x.csv") == refused(2, "x.csv: no such file or folder")
   })
 }
 
@@ -405,8 +432,8 @@ test "a row that isn't UTF-8 is invalid data, and the message gives its line" wi
 
     latin_1: [u8; 2] = [0xd6, 'L']
     write_file(name, concat([good, latin_1, each("", ",1\nCAR,2\n")]))
-    expect run_command("{tariff} late.csv")
-      == CommandResult { exit_code: 1, stderr: "gantry: {name}:3: this line isn't UTF-8 text\n" }
+    expect run_command("{oslo_options} late.csv")
+      == refused(1, "{name}:3: this line isn't UTF-8 text")
   })
 }
 
@@ -414,9 +441,9 @@ test "a wrong command line exits with 2" with scenarios {
   with_tool(() => {
     result = run_command(
       each(
-        "{tariff}",
-        "{tariff} monday.csv --pause=-1s",
-        "{tariff} monday.csv --caps caps.csv",
+        "{oslo_options}",
+        "{oslo_options} monday.csv --pause=-1s",
+        "{oslo_options} monday.csv --caps caps.csv",
         "--network network.csv --caps caps.csv monday.csv",
         "--network network.csv --caps caps.csv --zone Mars monday.csv",
       )
@@ -428,14 +455,18 @@ test "a wrong command line exits with 2" with scenarios {
 
 test "a reader that goes away ends the tool with 141" with scenarios {
   with_tool(() => {
-    process = start_command("{tariff} monday.csv")
+    process = start_command("{oslo_options} monday.csv")
     process.close_output()
     expect process.wait_for_exit(1m) == 141
   })
 }
 
 // The road and the passages that most of the tests of adjustments use.
-const detour_road = "A,B,120,2.00\nB,C,120,3.00\nA,X,120,0.50\nX,C,120,0.50\nC,D,120,0.40\n"
+const detour = Road {
+  links: "A,B,120,2.00\nB,C,120,3.00\nA,X,120,0.50\nX,C,120,0.50\nC,D,120,0.40\n",
+  cap: "8.00",
+  zone: "Europe/Oslo",
+}
 
 const on_time = """
   CAR1,A,2027-01-04T08:00:00+01:00
@@ -473,41 +504,10 @@ const first_round = """
 
   """
 
-// Runs the command on that road, with a file for each of `passages`, which have no headers.
-fn run_on_detour(options: Str, passages: [Str], zone: Str = "Europe/Oslo") -> CommandResult {
-  write_file("n.csv", "from,to,min_seconds,prices\n{detour_road}")
-  write_file("c.csv", "vehicle,cap\n*,8.00\n")
-  var command = "--network n.csv --caps c.csv --zone {zone} {options}"
-  for at, rows in passages {
-    write_file("p{at}.csv", "vehicle,gantry,time\n{rows}\n")
-    command.add(" p{at}.csv")
-  }
-
-  run_command(command)
-}
-
-// Asks for the adjustments to `sent`, which is saved as sent.csv.
-fn adjust(
-  sent: Str,
-  passages: [Str],
-  options: Str = "",
-  zone: Str = "Europe/Oslo",
-) -> CommandResult {
-  write_file("sent.csv", sent)
-  run_on_detour("--report adjustments {options} --billed sent.csv", passages, zone)
-}
-
-fn adjusted(rows: [Str], summary_line: Str) -> CommandResult {
-  CommandResult {
-    stdout: "vehicle,day,billed,due,status,charged\n" + rows.map(row => "{row}\n").join(""),
-    stderr: "gantry: {summary_line} for review\n",
-  }
-}
-
 test "the example's two rounds of late passages, as in README.md" with scenarios {
   with_tool(() => {
-    write_file("sent.csv", run_command("{tariff} --report days monday.csv").stdout)
-    command = "{tariff} --report adjustments --billed sent.csv monday.csv late.csv"
+    write_file("sent.csv", run_command("{oslo_options} --report days monday.csv").stdout)
+    command = "{oslo_options} --report adjustments --billed sent.csv monday.csv late.csv"
     first = run_command(command)
     expect first == adjusted(
       [
@@ -530,23 +530,21 @@ test "the example's two rounds of late passages, as in README.md" with scenarios
 
 test "late passages are debited up to the cap, or credited" with scenarios {
   with_tool(() => {
-    expect adjust(days_sent, [on_time, came_late]) == CommandResult {
-      stdout: first_round,
-      stderr: "gantry: 2.40 debited, 0.50 credited, 0.00 held, 1 gap for review\n",
-    }
+    expect detour.adjust(days_sent, [on_time, came_late])
+      == rated(first_round, "2.40 debited, 0.50 credited, 0.00 held, 1 gap")
 
     write_file("adjusted.csv", first_round)
-    expect adjust(days_sent, [on_time, came_late], "--billed adjusted.csv")
+    expect detour.adjust(days_sent, [on_time, came_late], "--billed adjusted.csv")
       == adjusted([], "0.00 debited, 0.00 credited, 0.00 held, 1 gap")
   })
 }
 
 test "a second round is set against the items that were sent and the first round" with scenarios {
   with_tool(() => {
-    sent = run_on_detour("--report items", [on_time]).stdout
+    sent = detour.run([on_time], "--report items").stdout
     write_file("adjusted.csv", first_round)
     later = "CAR1,D,2027-01-04T17:09:00+01:00\nCAR2,D,2027-01-04T08:09:00+01:00"
-    expect adjust(sent, [on_time, came_late, later], "--billed adjusted.csv") == adjusted(
+    expect detour.adjust(sent, [on_time, came_late, later], "--billed adjusted.csv") == adjusted(
       ["CAR2,2027-01-04,1.00,1.40,debit,0.40"],
       "0.40 debited, 0.00 credited, 0.00 held, 1 gap",
     )
@@ -577,7 +575,7 @@ test "a day that was billed past its cap, and a misread plate, are credited" wit
       3.00,2027-01-04,CARI
       """
 
-    expect adjust(sent, [morning, evening]) == adjusted(
+    expect detour.adjust(sent, [morning, evening]) == adjusted(
       ["CAR1,2027-01-04,10.00,8.00,credit,-2.00", "CARI,2027-01-04,3.00,0.00,credit,-3.00"],
       "0.00 debited, 5.00 credited, 0.00 held, 0 gaps",
     )
@@ -587,7 +585,7 @@ test "a day that was billed past its cap, and a misread plate, are credited" wit
 test "an adjustment's name is protected and quoted as in the other reports" with scenarios {
   with_tool(() => {
     sent = "vehicle,day,charged\n'=1,2027-01-04,1\n\"A,1\",2027-01-04,2\nB-1,2027-01-04,3\n"
-    expect adjust(sent, [on_time]).stdout.lines()[1..4] == [
+    expect detour.adjust(sent, [on_time]).stdout.lines()[1..4] == [
       `"'=1","2027-01-04","1.00","0.00","credit","-1.00"`,
       `"A,1",2027-01-04,2.00,0.00,credit,-2.00`,
       `B-1,2027-01-04,3.00,0.00,credit,-3.00`,
@@ -604,19 +602,21 @@ test "every name that a report prints is read back as the same vehicle" (seed: u
       seen.add("\"{name}\",C,2027-01-04T08:00:00Z\n\"{name}\",D,2027-01-04T08:03:00Z\n")
     }
 
-    unbilled = adjust("vehicle,day,charged\n", [seen]).stdout
+    unbilled = detour.adjust("vehicle,day,charged\n", [seen]).stdout
     for sent in [
       unbilled,
-      run_on_detour("--report days", [seen]).stdout,
-      run_on_detour("--report items", [seen]).stdout,
+      detour.run([seen], "--report days").stdout,
+      detour.run([seen], "--report items").stdout,
     ] {
-      expect adjust(sent, [seen]) == adjusted([], "0.00 debited, 0.00 credited, 0.00 held, 0 gaps")
+      expect detour.adjust(sent, [seen])
+        == adjusted([], "0.00 debited, 0.00 credited, 0.00 held, 0 gaps")
     }
   })
 }
 
 test "adjustments follow the days report, even if the clocks go back over midnight" with scenarios {
   with_tool(() => {
+    road = Road { ..detour, zone: "America/St_Johns" }
     seen = """
       CAR,C,2010-11-07T00:00:30-02:30
       CAR,D,2010-11-06T23:03:00-03:30
@@ -626,13 +626,11 @@ test "adjustments follow the days report, even if the clocks go back over midnig
       VAN,A,2010-11-08T12:00:00Z
       """
 
-    expect run_on_detour("--report days", [seen], "America/St_Johns").stdout
-        .lines()[1..3]
-        .map(line => line[..14])
+    expect road.run([seen], "--report days").stdout.lines()[1..3].map(line => line[..14])
       == ["CAR,2010-11-07", "CAR,2010-11-06"]
 
     sent = "vehicle,day,charged\nCAR,2010-11-08,1\nCAR,2010-11-05,2\n"
-    expect adjust(sent, [seen], zone: "America/St_Johns") == adjusted(
+    expect road.adjust(sent, [seen]) == adjusted(
       [
         "CAR,2010-11-05,2.00,0.00,credit,-2.00",
         "CAR,2010-11-07,0.00,0.40,debit,0.40",
@@ -644,24 +642,16 @@ test "adjustments follow the days report, even if the clocks go back over midnig
   })
 }
 
-fn refused(exit_code: u8, message: Str) -> CommandResult {
-  CommandResult { exit_code, stderr: "gantry: {message}\n" }
-}
-
 test "a billed file that's invalid or missing prints no adjustments" with scenarios {
   with_tool(() => {
-    expect adjust("vehicle,day,charged\nCAR1,2027-01-04,6.005\n", [on_time])
+    expect detour.adjust("vehicle,day,charged\nCAR1,2027-01-04,6.005\n", [on_time])
       == refused(1, "sent.csv:2: charged has to be an amount in whole cents, as in 8.00 or -1.50")
-    expect adjust(trips, [on_time]) == refused(1, "sent.csv: there's no column called day")
-    expect adjust("{days_sent}VAN,2027-01-04,,,,,,92233720368547758.07\n", [on_time])
+    expect detour.adjust(trips, [on_time]) == refused(1, "sent.csv: there's no column called day")
+    expect detour.adjust("{days_sent}VAN,2027-01-04,,,,,,92233720368547758.07\n", [on_time])
       == refused(1, "the billed amounts are too large to add up")
-    expect adjust(days_sent, [on_time], "--billed x.csv")
+    expect detour.adjust(days_sent, [on_time], "--billed x.csv")
       == refused(2, "x.csv: no such file or folder")
   })
-}
-
-fn doubled(first: Str, second: Str) -> CommandResult {
-  refused(1, "{first} and {second} are the same, so their rows would count twice")
 }
 
 test "a billed file that's copied or given twice is refused" with scenarios {
@@ -669,7 +659,7 @@ test "a billed file that's copied or given twice is refused" with scenarios {
     write_file("copy.csv", days_sent)
     write_file("adjusted.csv", first_round)
     first = each("copy.csv", "sent.csv")
-    expect adjust(days_sent, [on_time], "--billed {first} --billed adjusted.csv")
+    expect detour.adjust(days_sent, [on_time], "--billed {first} --billed adjusted.csv")
       == doubled(first, "sent.csv")
   })
 }
@@ -679,13 +669,14 @@ test "billed files may be the same if all their rows are 0.00, or if a byte diff
   with_tool(() => {
     header = "vehicle,day,charged\n"
     nothing = adjusted([], "0.00 debited, 0.00 credited, 0.00 held, 0 gaps")
-    expect adjust(header + each("", "CAR,2027-01-04,0.00\n"), [""], "--billed sent.csv") == nothing
-    expect adjust("{header}CAR,2027-01-04,1\nCAR,2027-01-04,-1\n", [""], "--billed sent.csv")
+    expect detour.adjust(header + each("", "CAR,2027-01-04,0.00\n"), [""], "--billed sent.csv")
+      == nothing
+    expect detour.adjust("{header}CAR,2027-01-04,1\nCAR,2027-01-04,-1\n", [""], "--billed sent.csv")
       == doubled("sent.csv", "sent.csv")
 
     half = "{header}CAR,2027-01-04,0.20\n"
     write_file("other.csv", each("{half}\n", "\u{feff}{half}"))
-    expect adjust(
+    expect detour.adjust(
       half,
       ["CAR,C,2027-01-04T08:00:00Z\nCAR,D,2027-01-04T08:03:00Z"],
       "--billed other.csv",
@@ -695,7 +686,7 @@ test "billed files may be the same if all their rows are 0.00, or if a byte diff
 
 test "a credit without the bill that it corrects is refused" with scenarios {
   with_tool(() => {
-    expect adjust(first_round, [on_time, came_late])
+    expect detour.adjust(first_round, [on_time, came_late])
       == refused(1, "CAR4 was billed less than zero for 2027-01-04, so a bill may be missing")
   })
 }
@@ -704,13 +695,15 @@ test "a day that was billed is refused if none of its passages were given" with 
   with_tool(() => {
     // These are on Monday in UTC, but not by the road's clocks.
     tuesday = "CAR1,A,2027-01-05T00:10:00+01:00\nCAR1,B,2027-01-05T00:13:00+01:00"
-    expect adjust("{days_sent}CAR1,2027-01-05,8.00,0,0,2.00,0.00,2.00\n", [tuesday])
+    expect detour.adjust("{days_sent}CAR1,2027-01-05,8.00,0,0,2.00,0.00,2.00\n", [tuesday])
       == refused(1, "2027-01-04 was billed but has no passages, so a file of them may be missing")
   })
 }
 
 test "any passage or item shows that its day was given" with scenarios {
   with_tool(() => {
+    road = Road { ..detour, zone: "UTC" }
+
     // The 5th has only the end of a link, only a reread, or only an inferred link.
     seen = each(
       "CAR,C,2027-01-04T23:59:00Z\nCAR,D,2027-01-05T00:02:00Z",
@@ -718,7 +711,7 @@ test "any passage or item shows that its day was given" with scenarios {
       "CAR,A,2027-01-04T23:59:00Z\nCAR,C,2027-01-06T00:00:00Z",
     )
 
-    result = adjust("vehicle,day,charged\nVAN,2027-01-05,1\n", [seen], "--pause 48h", "UTC")
+    result = road.adjust("vehicle,day,charged\nVAN,2027-01-05,1\n", [seen], "--pause 48h")
     expect result.exit_code == 0
       and result.stdout.ends_with("VAN,2027-01-05,1.00,0.00,credit,-1.00\n")
   })
@@ -734,7 +727,7 @@ test "the adjustments report and its options need each other" with scenarios {
       "{other} --min-debit 0.00",
       "{other} --since 2027-01-04",
     )
-    result = run_on_detour(options, [on_time])
+    result = detour.run([on_time], options)
     expect result.exit_code == 2
       and result.stdout == ""
       and result.stderr.contains("--report adjustments")
@@ -755,8 +748,8 @@ test "a vehicle's debits are held if it has no credit, and they add up to too li
       CAR3,X,2027-01-05T10:03:00+01:00
       """
 
-    sent = run_on_detour("--report days", [night]).stdout
-    result = adjust(sent, [night, late], "--min-debit 0.80")
+    sent = detour.run([night], "--report days").stdout
+    result = detour.adjust(sent, [night, late], "--min-debit 0.80")
     expect result == adjusted(
       [
         "CAR1,2027-01-04,1.00,0.50,credit,-0.50",
@@ -771,14 +764,15 @@ test "a vehicle's debits are held if it has no credit, and they add up to too li
     // What was held comes up again, and is charged once there's enough.
     write_file("adjusted.csv", result.stdout)
     options = "--min-debit 0.80 --billed adjusted.csv"
-    expect adjust(sent, [night, late], options) == adjusted(
+    expect detour.adjust(sent, [night, late], options) == adjusted(
       ["CAR3,2027-01-05,0.00,0.50,held,0.00"],
       "0.00 debited, 0.00 credited, 0.50 held, 0 gaps",
     )
-    expect adjust(sent, [night, late, "CAR3,C,2027-01-05T10:06:00+01:00"], options) == adjusted(
-      ["CAR3,2027-01-05,0.00,1.00,debit,1.00"],
-      "1.00 debited, 0.00 credited, 0.00 held, 0 gaps",
-    )
+    expect detour.adjust(sent, [night, late, "CAR3,C,2027-01-05T10:06:00+01:00"], options)
+      == adjusted(
+        ["CAR3,2027-01-05,0.00,1.00,debit,1.00"],
+        "1.00 debited, 0.00 credited, 0.00 held, 0 gaps",
+      )
   })
 }
 
@@ -799,7 +793,7 @@ test "days before --since are rated, but aren't compared, refused or counted" wi
 
     sent =
       "vehicle,day,charged\nCAR1,2027-01-02,4.00\nCAR2,2027-01-03,-1.00\nCAR4,2027-01-05,1.25\n"
-    expect adjust(sent, [seen], "--since 2027-01-05 --min-debit 0.60") == adjusted(
+    expect detour.adjust(sent, [seen], "--since 2027-01-05 --min-debit 0.60") == adjusted(
       [
         "CAR1,2027-01-05,0.00,0.50,held,0.00",
         "CAR2,2027-01-05,0.00,0.40,held,0.00",
@@ -812,12 +806,15 @@ test "days before --since are rated, but aren't compared, refused or counted" wi
 
 test "billed rows before --since may be doubled, but have to be valid" with scenarios {
   with_tool(() => {
-    expect adjust(days_sent, [on_time], "--billed sent.csv --since 2027-01-05")
+    expect detour.adjust(days_sent, [on_time], "--billed sent.csv --since 2027-01-05")
       == adjusted([], "0.00 debited, 0.00 credited, 0.00 held, 0 gaps")
-    expect adjust(days_sent, [on_time], "--billed sent.csv --since 2027-01-04")
+    expect detour.adjust(days_sent, [on_time], "--billed sent.csv --since 2027-01-04")
       == doubled("sent.csv", "sent.csv")
-    expect adjust("vehicle,day,charged\nCAR1,2027-01-04,6.005\n", [on_time], "--since 2027-01-05")
-      == refused(1, "sent.csv:2: charged has to be an amount in whole cents, as in 8.00 or -1.50")
+    expect detour.adjust(
+      "vehicle,day,charged\nCAR1,2027-01-04,6.005\n",
+      [on_time],
+      "--since 2027-01-05",
+    ) == refused(1, "sent.csv:2: charged has to be an amount in whole cents, as in 8.00 or -1.50")
   })
 }
 
@@ -831,7 +828,7 @@ test "a bad value for an option of adjustments exits with 2" with scenarios {
       ("--since", "2027-1-4"),
       ("--since", "monday"),
     )
-    result = adjust(days_sent, [on_time], "{option}{each(" ", "=")}{value}")
+    result = detour.adjust(days_sent, [on_time], "{option}{each(" ", "=")}{value}")
     expect result.exit_code == 2 and result.stdout == "" and result.stderr.contains(option)
   })
 }
@@ -863,16 +860,9 @@ test "adjustments are the model's, and once they're sent only what was held is l
   })
 }
 
-// Runs the command in Oslo with this fee, on a road whose last link is free.
-fn run_with_fee(fee: Str, passages: Str, options: Str = "", cap: Str = "50.00") -> CommandResult {
-  write_file("n.csv", "from,to,min_seconds,prices\nA,B,120,2.00\nB,C,120,3.00\nC,D,120,0.00\n")
-  write_file("c.csv", "vehicle,cap\n*,{cap}\n")
-  write_file("p.csv", "vehicle,gantry,time\n{passages}")
-  run_command("--network n.csv --caps c.csv --zone Europe/Oslo --trip-fee {fee} {options} p.csv")
-}
-
-fn rated(stdout: Str, summary_line: Str) -> CommandResult {
-  CommandResult { stdout, stderr: "gantry: {summary_line} for review\n" }
+const free_last_link = Road {
+  links: "A,B,120,2.00\nB,C,120,3.00\nC,D,120,0.00\n",
+  zone: "Europe/Oslo",
 }
 
 const two_trips = """
@@ -906,8 +896,10 @@ test "a fee is each trip's first item, and counts in its total" with scenarios {
       """
 
     in_all = "1 vehicle, 11.50 charged, 0 gaps"
-    expect run_with_fee("0.75", two_trips, "--report items") == rated(itemized, in_all)
-    expect run_with_fee("0.75", two_trips, "--report trips") == rated(by_trip, in_all)
+    expect free_last_link.run([two_trips], "--trip-fee 0.75 --report items")
+      == rated(itemized, in_all)
+    expect free_last_link.run([two_trips], "--trip-fee 0.75 --report trips")
+      == rated(by_trip, in_all)
   })
 }
 
@@ -937,7 +929,8 @@ test "a free link pays the fee, but a lone sighting or a gap doesn't" with scena
 
       """
 
-    expect run_with_fee("0.75", seen) == rated(itemized, "4 vehicles, 3.50 charged, 2 gaps")
+    expect free_last_link.run([seen], "--trip-fee 0.75")
+      == rated(itemized, "4 vehicles, 3.50 charged, 2 gaps")
   })
 }
 
@@ -962,9 +955,10 @@ test "a trip in two parts pays one fee, which isn't for review" with scenarios {
 
       """
 
-    expect run_with_fee("1.25", seen) == rated(itemized, "1 vehicle, 6.25 charged, 2 gaps")
-    expect run_with_fee("1.25", seen, "--report review").stdout
-      == run_with_fee("0", seen, "--report review").stdout
+    expect free_last_link.run([seen], "--trip-fee 1.25")
+      == rated(itemized, "1 vehicle, 6.25 charged, 2 gaps")
+    expect free_last_link.run([seen], "--trip-fee 1.25 --report review").stdout
+      == free_last_link.run([seen], "--trip-fee 0 --report review").stdout
   })
 }
 
@@ -987,7 +981,7 @@ test "a fee counts toward the day when its trip began" with scenarios {
 
       """
 
-    expect run_with_fee("0.75", seen, "--report days")
+    expect free_last_link.run([seen], "--trip-fee 0.75 --report days")
       == rated(by_day, "2 vehicles, 8.50 charged, 0 gaps")
   })
 }
@@ -1000,7 +994,7 @@ test "a fee uses the cap first, and is free once the cap is reached" with scenar
       ("5.00", "0.75 2.00 2.25 0.00 0.00 0.00"),
       ("6.00", "0.75 2.00 3.00 0.25 0.00 0.00"),
     )
-    result = run_with_fee("0.75", two_trips, cap: cap)
+    result = Road { ..free_last_link, cap }.run([two_trips], "--trip-fee 0.75")
     expect result.stdout.lines()[1..].map(line => line.cut_last(',').1 else "").join(" ") == charges
     expect result.stdout.count(",fee,,0.75,") == 2
     expect result.stderr == "gantry: 1 vehicle, {cap} charged, 0 gaps for review\n"
@@ -1019,7 +1013,6 @@ test "late passages that join two trips refund a fee, and a first link adds one"
       """
 
     late = """
-      vehicle,gantry,time
       CAR1,B,2027-01-04T08:30:00+01:00
       CAR2,B,2027-01-04T09:03:00+01:00
 
@@ -1032,13 +1025,10 @@ test "late passages that join two trips refund a fee, and a first link adds one"
 
       """
 
-    write_file("late.csv", late)
-    write_file("sent.csv", sent)
-    expect run_with_fee("0.75", seen, "--report adjustments --billed sent.csv late.csv")
-      == adjusted(
-        ["CAR1,2027-01-04,5.50,4.75,credit,-0.75", "CAR2,2027-01-04,0.00,2.75,debit,2.75"],
-        "2.75 debited, 0.75 credited, 0.00 held, 2 gaps",
-      )
+    expect free_last_link.adjust(sent, [late, seen], "--trip-fee 0.75") == adjusted(
+      ["CAR1,2027-01-04,5.50,4.75,credit,-0.75", "CAR2,2027-01-04,0.00,2.75,debit,2.75"],
+      "2.75 debited, 0.75 credited, 0.00 held, 2 gaps",
+    )
   })
 }
 
@@ -1053,25 +1043,26 @@ test "a fee of 0.00 has no rows" with scenarios {
 
       """
 
-    expect run_with_fee("0.00", two_trips) == rated(itemized, "1 vehicle, 10.00 charged, 0 gaps")
+    expect free_last_link.run([two_trips], "--trip-fee 0.00")
+      == rated(itemized, "1 vehicle, 10.00 charged, 0 gaps")
   })
 }
 
 test "a fee may be as low or as high as a price" with scenarios {
   with_tool(() => {
     fee = each("0.01", "10000000.00")
-    expect run_with_fee(fee, two_trips).stdout.count(",fee,,{fee},") == 2
+    expect free_last_link.run([two_trips], "--trip-fee {fee}").stdout.count(",fee,,{fee},") == 2
   })
 }
 
 test "a fee that couldn't be a price exits with 2" with scenarios {
   with_tool(() => {
-    result = run_with_fee(each("0.755", "-0.01", "10000000.01", "free", "$1", "1,50"), two_trips)
+    fee = each("0.755", "-0.01", "10000000.01", "free", "$1", "1,50")
+    result = free_last_link.run([two_trips], "--trip-fee {fee}")
     expect result.exit_code == 2 and result.stdout == "" and result.stderr.contains("--trip-fee")
   })
 }
 
-const in_utc = "--network network.csv --caps caps.csv --zone UTC"
 const days_header = "vehicle,day,cap,inferred_links,review_gaps,price,cap_discount,charged\n"
 
 // A file in which each plate makes the same trip, which costs 7.50.
@@ -1087,7 +1078,7 @@ test "a trip that's sent again with control characters in its plate is charged o
   with_tool(() => {
     write_file("p.csv", rush_hour_trips(["CAR1"]))
     write_file("again.csv", rush_hour_trips(["CAR1\u{0}", "\u{2}CA\u{7f}R1\u{9d}"]))
-    expect run_command("{in_utc} --report days p.csv again.csv") == rated(
+    expect run_command("{utc_options} --report days p.csv again.csv") == rated(
       "{days_header}CAR1,2027-01-04,8.00,2,0,7.50,0.00,7.50\n",
       "1 vehicle, 7.50 charged, 0 gaps",
     )
@@ -1103,7 +1094,7 @@ test "a bill that charged a plate again for its control character is credited" w
         + `"2027-01-04","8.00","2","0","7.50","0.00","7.50"`,
     )
 
-    expect run_command("{in_utc} --report adjustments --billed sent.csv p.csv") == adjusted(
+    expect run_command("{utc_options} --report adjustments --billed sent.csv p.csv") == adjusted(
       ["CAR1,2027-01-04,15.00,7.50,credit,-7.50"],
       "0.00 debited, 7.50 credited, 0.00 held, 0 gaps",
     )
@@ -1125,7 +1116,7 @@ test "control characters are dropped from headers, gantries and caps, but a tab 
         + "CAR \u{1f} 2,SOUTH,2027-01-04T12:06:00Z,\n",
     )
 
-    expect run_command("{in_utc} --report days p.csv") == rated(
+    expect run_command("{utc_options} --report days p.csv") == rated(
       days_header
         + "BUS1,2027-01-04,0.00,0,0,2.00,2.00,0.00\nCAR 2,2027-01-04,8.00,0,0,3.50,0.00,3.50\n",
       "2 vehicles, 3.50 charged, 0 gaps",
@@ -1155,7 +1146,7 @@ test "ditto marks that would hide a passage, a cap or a sent bill are refused" w
 
     write_file("sent.csv", days_header)
     write_file(name, contents)
-    expect run_command("{in_utc} --report adjustments --billed sent.csv monday.csv")
+    expect run_command("{utc_options} --report adjustments --billed sent.csv monday.csv")
       == refused(1, "{name}:{line}: {stray_quote_help}")
   })
 }
@@ -1169,10 +1160,14 @@ test "a file whose lines end in U+0085, U+2028 or U+2029 doesn't pass as empty" 
         + "CAR1,BRIDGE,2027-01-04T12:03:00Z,dry{end}",
     )
 
-    expect run_command("{in_utc} p.csv")
+    expect run_command("{utc_options} p.csv")
       == refused(1, "p.csv:1: the header has U+0085, U+2028 or U+2029, which can't end a line")
   })
 }
+
+const bridge = Road { links: "NORTH,BRIDGE,120,2.00\nBRIDGE,SOUTH,120,1.50\n", cap: "8.00" }
+
+fn billed_file(rows: [Str]) -> Text { "vehicle,day,charged\n" + rows.join("\n") }
 
 // Until BRIDGE came late, all 3.50 of this trip was Monday's. Now 1.50 of it is Tuesday's.
 fn night_trip(plate: Str) -> Text {
@@ -1185,13 +1180,6 @@ fn noon_trip(plate: Str, day: Str) -> Text {
   "{plate},NORTH,2027-01-{day}T12:00:00Z\n{plate},BRIDGE,2027-01-{day}T12:03:00Z\n"
 }
 
-// Neither the billed rows nor the passages have a header.
-fn adjust_since(day: Str, sent: [Str], seen: [Text], options: Str = in_utc) -> CommandResult {
-  write_file("sent.csv", "vehicle,day,charged\n" + sent.join("\n"))
-  write_file("p.csv", "vehicle,gantry,time\n" + seen.join(""))
-  run_command("{options} --report adjustments --billed sent.csv --since {day} p.csv")
-}
-
 test "a link that moved into the --since day is held, until an earlier --since settles it"
     with scenarios {
   with_tool(() => {
@@ -1202,7 +1190,7 @@ test "a link that moved into the --since day is held, until an earlier --since s
       noon_trip("CAR3", "04"),
       noon_trip("CAR3", "05"),
     ]
-    expect adjust_since("2027-01-05", sent, seen) == adjusted(
+    expect bridge.adjust(billed_file(sent), [seen.join("")], "--since 2027-01-05") == adjusted(
       [
         "CAR1,2027-01-05,0.00,1.50,held,0.00",
         "CAR2,2027-01-05,0.00,1.50,debit,1.50",
@@ -1211,7 +1199,7 @@ test "a link that moved into the --since day is held, until an earlier --since s
       "3.50 debited, 0.00 credited, 1.50 held, 0 gaps",
     )
 
-    expect adjust_since("2027-01-04", sent[..1], seen[..1]) == adjusted(
+    expect bridge.adjust(billed_file(sent[..1]), [seen[0]], "--since 2027-01-04") == adjusted(
       ["CAR1,2027-01-04,3.50,2.00,credit,-1.50", "CAR1,2027-01-05,0.00,1.50,debit,1.50"],
       "1.50 debited, 1.50 credited, 0.00 held, 0 gaps",
     )
@@ -1227,7 +1215,8 @@ test "a debit for the --since day is held in full, and still counts toward --min
     ]
     seen = ["CAR1", "CAR2", "CAR3", "CAR4"].map(night_trip)
       + [noon_trip("CAR1", "06"), noon_trip("CAR3", "05"), noon_trip("CAR4", "05")]
-    expect adjust_since("2027-01-05", sent, seen, "{in_utc} --min-debit 3.00") == adjusted(
+    options = "--since 2027-01-05 --min-debit 3.00"
+    expect bridge.adjust(billed_file(sent), [seen.join("")], options) == adjusted(
       [
         "CAR1,2027-01-05,0.00,1.50,held,0.00",
         "CAR1,2027-01-06,0.00,2.00,debit,2.00",
@@ -1243,6 +1232,7 @@ test "a debit for the --since day is held in full, and still counts toward --min
 test "a trip runs into the --since day by its first and last times, on the road's clocks"
     with scenarios {
   with_tool(() => {
+    road = Road { ..bridge, zone: "Europe/Oslo" }
     (begins, ends, status) = each(
       ("04T23:57:00", "05T00:00:00", "held,0.00"),
       ("04T23:59:59", "05T00:00:01", "held,0.00"),  // This is only a gap for review.
@@ -1251,8 +1241,8 @@ test "a trip runs into the --since day by its first and last times, on the road'
     )
 
     night = "CAR1,NORTH,2027-01-{begins}+01:00\nCAR1,BRIDGE,2027-01-{ends}+01:00\n"
-    result =
-      adjust_since("2027-01-05", ["CAR1,2027-01-04,2.01"], [night, noon_trip("CAR1", "05")], tariff)
+    sent = billed_file(["CAR1,2027-01-04,2.01"])
+    result = road.adjust(sent, [night, noon_trip("CAR1", "05")], "--since 2027-01-05")
     expect result.stdout.lines()[1..] == ["CAR1,2027-01-05,0.00,2.00,{status}"]
   })
 }
@@ -1262,7 +1252,7 @@ test "the day before --since is never refused, however much or little it was bil
   with_tool(() => {
     (sign, status) = each(("", "held,0.00"), ("-", "debit,1.50"))
     row = "CAR1,2027-01-04,{sign}92233720368547758.07"
-    expect adjust_since("2027-01-05", [row, row], [night_trip("CAR1")]).stdout.lines()[1..]
-      == ["CAR1,2027-01-05,0.00,1.50,{status}"]
+    result = bridge.adjust(billed_file([row, row]), [night_trip("CAR1")], "--since 2027-01-05")
+    expect result.stdout.lines()[1..] == ["CAR1,2027-01-05,0.00,1.50,{status}"]
   })
 }
