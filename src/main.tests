@@ -1,7 +1,7 @@
 // These tests run the real main on a simulated machine, with the files in example/. The rest of the
 // command's tests are in command/, by subject.
 import server/scenarios { run_command, start_command, write_file }
-import ./command/harness { adjusted, rated }
+import ./command/harness { Road, adjusted, rated }
 
 pub const network_file: [u8] = embed "../example/network.csv"
 const caps_file: [u8] = embed "../example/caps.csv"
@@ -148,6 +148,35 @@ test "the pause and the reread window can be set" with scenarios {
       .contains("CAR2,1,2027-01-04,SOUTH,PORT")
     expect run_command("{oslo_options} monday.csv --reread-window 1s").stdout
       .contains("same_gantry")
+  })
+}
+
+test "a pause and a reread window that were set are exact to the second" with scenarios {
+  with_tool(() => {
+    road = Road { links: "A,B,120,2.00\n" }
+    seen = """
+      CAR1,A,2027-01-04T08:00:00Z
+      CAR1,B,2027-01-04T08:12:00Z
+      CAR2,A,2027-01-04T08:00:00Z
+      CAR2,B,2027-01-04T08:12:01Z
+      CAR3,A,2027-01-04T08:00:00Z
+      CAR3,A,2027-01-04T08:00:05Z
+      CAR3,A,2027-01-04T08:00:11Z
+      CAR3,B,2027-01-04T08:03:00Z
+      """
+
+    itemized = """
+      vehicle,trip,day,from,to,entered,exited,kind,reason,price,cap_discount,charged
+      CAR1,1,2027-01-04,A,B,2027-01-04T08:00:00+00:00,2027-01-04T08:12:00+00:00,observed,,2.00,0.00,2.00
+      CAR2,1,2027-01-04,A,A,2027-01-04T08:00:00+00:00,2027-01-04T08:00:00+00:00,lone,,0.00,0.00,0.00
+      CAR2,2,2027-01-04,B,B,2027-01-04T08:12:01+00:00,2027-01-04T08:12:01+00:00,lone,,0.00,0.00,0.00
+      CAR3,1,2027-01-04,A,A,2027-01-04T08:00:00+00:00,2027-01-04T08:00:11+00:00,review,same_gantry,0.00,0.00,0.00
+      CAR3,1,2027-01-04,A,B,2027-01-04T08:00:11+00:00,2027-01-04T08:03:00+00:00,observed,,2.00,0.00,2.00
+
+      """
+
+    expect road.run([seen], "--pause 10m --reread-window 5s")
+      == rated(itemized, "3 vehicles, 4.00 charged, 1 gap")
   })
 }
 

@@ -65,6 +65,17 @@ test "a tie goes to the faster route, and then to the same one however the links
   expect route_to_d(in_utc(links), "08:10:00") == "A 08:00, C 08:01"
 }
 
+test "going backward, a tie goes to the sooner arrival at each gantry before it goes by name" {
+  road = in_utc([
+    link("A", "B", 120, "1"),
+    link("B", "M", 120, "1"),
+    link("A", "C", 60, "1"),
+    link("C", "M", 60, "1"),
+    link("M", "D", 60, "00:00=5 08:10=1"),
+  ])
+  expect route_to_d(road, "08:15:00") == "A 08:00, C 08:01, M 08:10"
+}
+
 test "a free loop is never driven" {
   road = in_utc([
     link("A", "B", 1, "0"),

@@ -182,6 +182,16 @@ test "an adjustment's name is protected and quoted as in the other reports" with
   })
 }
 
+test "a protected name's bill is set against its passages" with scenarios {
+  with_tool(() => {
+    seen = "=1,A,2027-01-04T12:00:00Z\n=1,B,2027-01-04T12:03:00Z"
+    expect detour.adjust("vehicle,day,charged\n'=1,2027-01-04,3.50\n", [seen]) == adjusted(
+      [`"'=1","2027-01-04","3.50","2.00","credit","-1.50"`],
+      "0.00 debited, 1.50 credited, 0.00 held, 0 gaps",
+    )
+  })
+}
+
 test "every name that a report prints is read back as the same vehicle" (seed: u32) with scenarios {
   with_tool(() => {
     var rng = random.new(seed), seen = ""
@@ -283,16 +293,14 @@ test "the adjustments report and its options need each other" with scenarios {
   with_tool(() => {
     write_file("sent.csv", days_sent)
     other = each("", "--report items", "--report trips", "--report days", "--report review")
-    options = each(
-      "--report adjustments",
-      "{other} --billed sent.csv",
-      "{other} --min-debit 0.00",
-      "{other} --since 2027-01-04",
+    (options, message) = each(
+      ("--report adjustments", "--report adjustments needs --billed"),
+      ("{other} --billed sent.csv", "--billed is only for --report adjustments"),
+      ("{other} --min-debit 0.00", "--min-debit is only for --report adjustments"),
+      ("{other} --since 2027-01-04", "--since is only for --report adjustments"),
     )
     result = detour.run([on_time], options)
-    expect result.exit_code == 2
-      and result.stdout == ""
-      and result.stderr.contains("--report adjustments")
+    expect result.exit_code == 2 and result.stdout == "" and result.stderr.contains(message)
   })
 }
 

@@ -1,6 +1,6 @@
 // The fee for each trip.
-import server/scenarios
-import ../main { with_tool }
+import server/scenarios { run_command, write_file }
+import ../main { oslo_options, with_tool }
 import ./harness { Road, adjusted, rated }
 
 const free_last_link = Road {
@@ -141,6 +141,15 @@ test "a fee uses the cap first, and is free once the cap is reached" with scenar
     expect result.stdout.lines()[1..].map(line => line.cut_last(',').1 else "").join(" ") == charges
     expect result.stdout.count(",fee,,0.75,") == 2
     expect result.stderr == "gantry: 1 vehicle, {cap} charged, 0 gaps for review\n"
+  })
+}
+
+test "a fee is held to a vehicle's own cap" with scenarios {
+  with_tool(() => {
+    write_file("caps.csv", "vehicle,cap\n*,8.00\nCAR1,0.50\n")
+    result = run_command("{oslo_options} --trip-fee 0.75 monday.csv")
+    expect result.stdout.lines()[1].ends_with(",fee,,0.75,0.25,0.50")
+    expect result.stderr == "gantry: 3 vehicles, 0.50 charged, 1 gap for review\n"
   })
 }
 

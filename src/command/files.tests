@@ -166,6 +166,31 @@ test "ditto marks that would hide a passage, a cap or a sent bill are refused" w
   })
 }
 
+test "a sent bill whose row a stray quote has joined to its header is refused" with scenarios {
+  with_tool(() => {
+    write_file("sent.csv", "vehicle,day,charged,\"note\nCAR1\",2027-01-04,3.50,wet\n")
+    expect run_command("{utc_options} --report adjustments --billed sent.csv monday.csv")
+      == refused(1, "sent.csv:1: a stray quote has joined a row to the header")
+  })
+}
+
+test "files whose lines end in a bare CR are billed" with scenarios {
+  with_tool(() => {
+    write_file("network.csv", network_file.replace("\n", "\r"))
+    write_file("caps.csv", "vehicle,cap\r*,8.00\r")
+    write_file(
+      "p.csv",
+      "vehicle,gantry,time,\"long\rnote\"\r"
+        + "CAR,NORTH,2027-01-04T12:00:00Z,wet\rCAR,SOUTH,2027-01-04T12:06:00Z,dry\r",
+    )
+
+    expect run_command("{utc_options} --report days p.csv") == rated(
+      "{days_header}CAR,2027-01-04,8.00,2,0,3.50,0.00,3.50\n",
+      "1 vehicle, 3.50 charged, 0 gaps",
+    )
+  })
+}
+
 test "a file whose lines end in U+0085, U+2028 or U+2029 doesn't pass as empty" with scenarios {
   with_tool(() => {
     end = each("\u{85}", "\u{2028}", "\u{2029}")
