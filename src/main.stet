@@ -13,6 +13,7 @@ import ./money { Price }
 import ./network { Network }
 import ./passages { Passage }
 import ./reports { Report }
+import ./tables
 
 // Turns toll gantry passages into priced trips, and prints the charges as CSV.
 data Options {
@@ -54,9 +55,9 @@ const first_day = Date { year: 0, month: 1, day: 1 }  // No date is earlier.
 // The ways that a run can fail. Each one holds the message for the user.
 type Failure = invalid_input(Text) | read_failed(Text) | write_failed(Text)
 
-fn load<T: Owned>(file: cli.File, parse: fn(Str) -> T fails inputs.Invalid) -> T {
+fn load<T: Owned>(file: cli.File, parse: fn(Str) -> T fails tables.Invalid) -> T {
   contents = io.read(file.path()) catch e { fail Failure.read_failed("{e.unquoted()}") }
-  parse(inputs.decode(contents)) catch invalid {
+  parse(tables.decode(contents)) catch invalid {
     place = if invalid.line is some(line) { "{file.text()}:{line}" } else { "{file.text()}" }
     fail Failure.invalid_input("{place}: {invalid.message}")
   }
