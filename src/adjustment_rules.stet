@@ -47,7 +47,7 @@ pub spec fn has_right_statuses(
   is_prepaid: Bool,
 ) -> Bool {
   every day, row in days {
-    row.status
+    row.status()
       == if row.due < row.billed {
         :credit
       } else if is_too_small(days, terms.min_debit) or is_prepaid and day == terms.since {
@@ -59,7 +59,7 @@ pub spec fn has_right_statuses(
 }
 
 pub spec fn adjusted_on(adjusted: Adjustments, vehicle: Str, day: Date) -> Int {
-  if row_on(adjusted, vehicle, day) is some(row) and row.status is not :held {
+  if row_on(adjusted, vehicle, day) is some(row) and row.status() is not :held {
     row.due.units - row.billed.units
   } else {
     0
@@ -73,7 +73,7 @@ pub spec fn settles(adjusted: Adjustments, bill: Bill, sent: [billed.Row], since
     paid = billed.billed_on(sent, vehicle, day) + adjusted_on(adjusted, vehicle, day)
     day < since
       or paid == due_on(bill, vehicle, day)
-      or paid < due_on(bill, vehicle, day) and row_on(adjusted, vehicle, day)?.status == :held
+      or paid < due_on(bill, vehicle, day) and row_on(adjusted, vehicle, day)?.status() == :held
   }
 }
 

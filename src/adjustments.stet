@@ -18,12 +18,16 @@ pub data Terms { since: Date, zone: Zone, min_debit: MinDebit }
 // A debit that's `held` is too small to collect yet, or may be on the bill for the day before.
 pub type Status = debit | credit | held
 
-pub data Adjustment { billed: Money, due: Money, status: Status }
+pub data Adjustment { billed: Money, due: Money, is_held: Bool = false }
+
+pub fn Adjustment.status(self) -> Status {
+  if @is_held { :held } else if @due > @billed { :debit } else { :credit }
+}
 
 pub fn Adjustment.charged(self) -> Money {
-  claim result.units == if @status is :held { 0 } else { @due.units - @billed.units }
+  claim result.units == if @status() is :held { 0 } else { @due.units - @billed.units }
 
-  if @status is :held { 0 } else { @due - @billed }
+  if @is_held { 0 } else { @due - @billed }
 }
 
 // Each vehicle's days on which billed and due differ, in the order of the days report.
@@ -227,7 +231,7 @@ fn differences(
   claim every day, adjustment in result {
     adjustment.billed.units == billed.units_on(billed_by_day, day)
       and adjustment.due.units == caps.charged_on(items, day)
-      and adjustment.status == if adjustment.due > adjustment.billed { :debit } else { :credit }
+      and not adjustment.is_held
   }
 
   rated = totals.by(items, item => item.day)
@@ -241,7 +245,7 @@ fn differences(
         and adjustment.billed != adjustment.due
         and adjustment.billed.units == billed.units_on(billed_by_day, done)
         and adjustment.due.units == caps.charged_on(items, done)
-        and adjustment.status == if adjustment.due > adjustment.billed { :debit } else { :credit }
+        and not adjustment.is_held
     }
 
     invariant every done in candidates[..at] {
@@ -252,9 +256,7 @@ fn differences(
 
     (sum, due) = (billed_by_day.get(day) else 0, rated.get(day)?.charged else 0)
     prove due.units == caps.charged_on(items, day)
-    if day >= since and due != sum {
-      days[day] = Adjustment { billed: sum, due, status: if due > sum { :debit } else { :credit } }
-    }
+    if day >= since and due != sum { days[day] = Adjustment { billed: sum, due } }
   }
 
   days
@@ -268,18 +270,17 @@ fn with_holds(
   is_prepaid: Bool,
 ) -> Map<Date, Adjustment> {
   proved require every _, adjustment in days {
-    adjustment.due != adjustment.billed
-      and adjustment.status == if adjustment.due > adjustment.billed { :debit } else { :credit }
+    adjustment.due != adjustment.billed and not adjustment.is_held
   }
 
   claim have_same_amounts(result, old days)
   claim has_right_statuses(result, terms, is_prepaid)
 
-  is_too_small = days.all((_, adjustment) => adjustment.status is :debit)
+  is_too_small = days.all((_, adjustment) => adjustment.status() is :debit)
     and days.values().sum(adjustment => adjustment.charged()) < terms.min_debit
   for day, edit adjustment in days {
-    if adjustment.status is :debit and (is_too_small or is_prepaid and day == terms.since) {
-      adjustment.status = :held
+    if adjustment.status() is :debit and (is_too_small or is_prepaid and day == terms.since) {
+      adjustment.is_held = true
     }
   }
 

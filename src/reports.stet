@@ -53,7 +53,7 @@ pub fn write_adjustments(adjusted: Adjustments, add: fn([u8]) fails io.Error) {
         "{day}",
         "{adjustment.billed}",
         "{adjustment.due}",
-        adjustment.status.name,
+        adjustment.status().name,
       ]
       add(line_with_amount(cells, adjustment.charged()))
     }
@@ -86,7 +86,7 @@ fn total_of(adjusted: Adjustments, status: Status) -> Money {
   var total: Money = 0
   for _, days in adjusted {
     for _, adjustment in days {
-      if adjustment.status == status { total += (adjustment.due - adjustment.billed).abs() }
+      if adjustment.status() == status { total += (adjustment.due - adjustment.billed).abs() }
     }
   }
 

@@ -28,7 +28,7 @@ proof fn what_is_left_is_held(
   claim adjusted_on(second, vehicle, day) == 0
 
   if row_on(second, vehicle, day) is not none {
-    prove row_on(first, vehicle, day)?.status == :held
+    prove row_on(first, vehicle, day)?.status() == :held
     if is_too_small(first[vehicle], terms.min_debit) {
       same_amounts_are_as_small(first[vehicle], second[vehicle], terms.min_debit)
     } else {
