@@ -44,13 +44,13 @@ pub spec fn is_too_small(days: Map<Date, Adjustment>, min_debit: MinDebit) -> Bo
 pub spec fn has_right_statuses(
   days: Map<Date, Adjustment>,
   terms: Terms,
-  is_prepaid: Bool,
+  is_held_on_since: Bool,
 ) -> Bool {
   every day, row in days {
     row.status()
       == if row.due < row.billed {
         :credit
-      } else if is_too_small(days, terms.min_debit) or is_prepaid and day == terms.since {
+      } else if is_too_small(days, terms.min_debit) or is_held_on_since and day == terms.since {
         :held
       } else {
         :debit
@@ -87,7 +87,7 @@ pub spec fn spans_trip(items: [Item], first: Int, last: Int) -> Bool {
 }
 
 // One of the trips begins before the first day that's compared, and ends on or after it.
-pub spec fn has_night_trip(items: [Item], terms: Terms) -> Bool {
+pub spec fn has_trip_into_since(items: [Item], terms: Terms) -> Bool {
   any first: Int, last: Int {
     spans_trip(items, first, last)
       and terms.zone.to_local(items[first].stretch.entered).date < terms.since
@@ -95,17 +95,17 @@ pub spec fn has_night_trip(items: [Item], terms: Terms) -> Bool {
   }
 }
 
-// The vehicle has a night trip, and was billed more than is due for the day before `since`.
-pub spec fn may_have_prepaid(bill: Bill, sent: [billed.Row], terms: Terms, vehicle: Str) -> Bool {
+// The vehicle has a trip into `since`, and was billed more than is due for the day before.
+pub spec fn may_pay_twice(bill: Bill, sent: [billed.Row], terms: Terms, vehicle: Str) -> Bool {
   terms.since.plus_days(-1) is some(day_before)
     and bill.get(vehicle) is some(items)
-    and has_night_trip(items, terms)
+    and has_trip_into_since(items, terms)
     and billed.billed_on(sent, vehicle, day_before) > due_on(bill, vehicle, day_before)
 }
 
-// After a night trip, a debit for `since` never leaves the vehicle having paid more than is due for
-// that day and the one before together.
-pub spec fn overcharges_no_night_trip(
+// After a trip into `since`, a debit for that day never leaves the vehicle having paid more than is
+// due for that day and the one before together.
+pub spec fn overcharges_no_trip_into_since(
   adjusted: Adjustments,
   bill: Bill,
   sent: [billed.Row],
@@ -114,7 +114,7 @@ pub spec fn overcharges_no_night_trip(
   day_before = terms.since.plus_days(-1) else return true
   every vehicle, items in bill {
     debit = adjusted_on(adjusted, vehicle, terms.since)
-    if debit > 0 and has_night_trip(items, terms) {
+    if debit > 0 and has_trip_into_since(items, terms) {
       billed.billed_on(sent, vehicle, day_before)
           + billed.billed_on(sent, vehicle, terms.since)
           + debit

@@ -53,12 +53,12 @@ pub fn work_out(
   claim if succeeds { lists_the_differences(result, bill, sent, terms.since) }
   claim if succeeds {
     every vehicle, days in result {
-      has_right_statuses(days, terms, may_have_prepaid(bill, sent, terms, vehicle))
+      has_right_statuses(days, terms, may_pay_twice(bill, sent, terms, vehicle))
     }
   }
 
   claim if succeeds { settles(result, bill, sent, terms.since) }
-  claim if succeeds { overcharges_no_night_trip(result, bill, sent, terms) }
+  claim if succeeds { overcharges_no_trip_into_since(result, bill, sent, terms) }
 
   // It's refused just when a file seems to be missing, or the amounts are too large.
   claim if fails :too_large { billed.is_vast(sent) }
@@ -76,7 +76,7 @@ pub fn work_out(
 
   sums = billed.add_up(sent, terms.since)
   billed.check(sums, passage_days.union(item_days(bill)))
-  compare(bill, sums, prepaid_vehicles(bill, sent, terms), terms)
+  compare(bill, sums, who_may_pay_twice(bill, sent, terms), terms)
 }
 
 pub proof fn nobody_is_adjusted_above_the_cap(
@@ -119,7 +119,7 @@ pub proof fn running_again_charges_nothing(
   }
 }
 
-fn compare(bill: Bill, sums: Billed, prepaid: Set<Text>, terms: Terms) -> Adjustments {
+fn compare(bill: Bill, sums: Billed, held_on_since: Set<Text>, terms: Terms) -> Adjustments {
   claim every vehicle: Text, day: Date {
     shows(
       row_on(result, vehicle, day),
@@ -129,12 +129,17 @@ fn compare(bill: Bill, sums: Billed, prepaid: Set<Text>, terms: Terms) -> Adjust
     )
   }
 
-  claim every vehicle, days in result { has_right_statuses(days, terms, prepaid.has(vehicle)) }
+  claim every vehicle, days in result {
+    has_right_statuses(days, terms, held_on_since.has(vehicle))
+  }
 
   vehicles = vehicles_of(bill, sums)
   var adjustments = Adjustments()
   for at, vehicle in vehicles {
-    invariant every done, days in adjustments { has_right_statuses(days, terms, prepaid.has(done)) }
+    invariant every done, days in adjustments {
+      has_right_statuses(days, terms, held_on_since.has(done))
+    }
+
     invariant every done, _ in adjustments { vehicles[..at].has(done) }
     invariant every done: Text, day: Date {
       if vehicles[..at].has(done) {
@@ -149,7 +154,7 @@ fn compare(bill: Bill, sums: Billed, prepaid: Set<Text>, terms: Terms) -> Adjust
 
     days = differences(bill.get(vehicle) else [], sums.get(vehicle) else Map(), terms.since)
     if not days.is_empty() {
-      adjustments[vehicle] = with_holds(days, terms, prepaid.has(vehicle))
+      adjustments[vehicle] = with_holds(days, terms, held_on_since.has(vehicle))
     }
   }
 
@@ -158,30 +163,30 @@ fn compare(bill: Bill, sums: Billed, prepaid: Set<Text>, terms: Terms) -> Adjust
 
 // A late passage can move a link over midnight into `since`. The day before gets no credit for it,
 // so these vehicles could pay for it twice.
-fn prepaid_vehicles(bill: Bill, sent: [billed.Row], terms: Terms) -> Set<Text> {
+fn who_may_pay_twice(bill: Bill, sent: [billed.Row], terms: Terms) -> Set<Text> {
   claim every vehicle: Text {
-    result.has(vehicle) == may_have_prepaid(bill, sent, terms, vehicle)
+    result.has(vehicle) == may_pay_twice(bill, sent, terms, vehicle)
   }
 
-  var prepaid = Set<Text>()
-  day_before = terms.since.plus_days(-1) else return prepaid
+  var held_on_since = Set<Text>()
+  day_before = terms.since.plus_days(-1) else return held_on_since
   billed_cents = billed.cents_on(sent, day_before)
   for vehicle, items in bill {
     invariant every done: Text {
-      prepaid.has(done) == (not _rest.has(done) and may_have_prepaid(bill, sent, terms, done))
+      held_on_since.has(done) == (not _rest.has(done) and may_pay_twice(bill, sent, terms, done))
     }
 
     due = items.sum(item => if item.day == day_before { item.charged.units } else { 0 })
-    if (billed_cents.get(vehicle) else 0) > due and drives_into_since(items, terms) {
-      prepaid.add(vehicle)
+    if (billed_cents.get(vehicle) else 0) > due and any_trip_into_since(items, terms) {
+      held_on_since.add(vehicle)
     }
   }
 
-  prepaid
+  held_on_since
 }
 
-fn drives_into_since(items: [Item], terms: Terms) -> Bool {
-  claim result == has_night_trip(items, terms)
+fn any_trip_into_since(items: [Item], terms: Terms) -> Bool {
+  claim result == has_trip_into_since(items, terms)
 
   totals.by(items, item => item.stretch.trip).any((_, trip) => {
     begins = terms.zone.to_local(items[trip.first].stretch.entered).date
@@ -267,19 +272,19 @@ fn differences(
 fn with_holds(
   take days: Map<Date, Adjustment>,
   terms: Terms,
-  is_prepaid: Bool,
+  is_held_on_since: Bool,
 ) -> Map<Date, Adjustment> {
   proved require every _, adjustment in days {
     adjustment.due != adjustment.billed and not adjustment.is_held
   }
 
   claim have_same_amounts(result, old days)
-  claim has_right_statuses(result, terms, is_prepaid)
+  claim has_right_statuses(result, terms, is_held_on_since)
 
   is_too_small = days.all((_, adjustment) => adjustment.status() is :debit)
     and days.values().sum(adjustment => adjustment.charged()) < terms.min_debit
   for day, edit adjustment in days {
-    if adjustment.status() is :debit and (is_too_small or is_prepaid and day == terms.since) {
+    if adjustment.status() is :debit and (is_too_small or is_held_on_since and day == terms.since) {
       adjustment.is_held = true
     }
   }

@@ -1,7 +1,7 @@
 part of adjustments
 
 // A vehicle only has a row the second time if it was held the first time. If its debits were too
-// small, none of its days were charged, so they still are. If it may have prepaid, it still may,
+// small, none of its days were charged, so they still are. If it may pay twice, it still may,
 // since the day before got no row.
 proof fn what_is_left_is_held(
   bill: Bill,
@@ -16,11 +16,11 @@ proof fn what_is_left_is_held(
   require lists_the_differences(first, bill, sent, terms.since)
   require lists_the_differences(second, bill, resent, terms.since)
   require every own, days in first {
-    has_right_statuses(days, terms, may_have_prepaid(bill, sent, terms, own))
+    has_right_statuses(days, terms, may_pay_twice(bill, sent, terms, own))
   }
 
   require every own, days in second {
-    has_right_statuses(days, terms, may_have_prepaid(bill, resent, terms, own))
+    has_right_statuses(days, terms, may_pay_twice(bill, resent, terms, own))
   }
 
   require includes(resent, sent, first)
@@ -32,7 +32,7 @@ proof fn what_is_left_is_held(
     if is_too_small(first[vehicle], terms.min_debit) {
       same_amounts_are_as_small(first[vehicle], second[vehicle], terms.min_debit)
     } else {
-      prove may_have_prepaid(bill, resent, terms, vehicle)
+      prove may_pay_twice(bill, resent, terms, vehicle)
     }
   }
 }
