@@ -3,7 +3,7 @@ part adjustment_rules, proofs/adjustments
 
 import time { Date }
 import zone { Zone }
-import ./billed { Billed }
+import ./billed { Sums }
 import ./billing { Bill, Tariff }
 import ./caps { Item }
 import ./money { Money }
@@ -74,9 +74,12 @@ pub fn work_out(
       and any vehicle: Text { billed.billed_on(sent, vehicle, day) > 0 }
   }
 
-  sums = billed.add_up(sent, terms.since)
-  billed.check(sums, passage_days.union(item_days(bill)))
-  compare(bill, sums, who_may_pay_twice(bill, sent, terms), terms)
+  billed.check_size(sent, terms.since)
+
+  // The day before `since` is never compared or refused, but it can hold a debit.
+  sums = billed.add_up(sent, terms.since.plus_days(-1) else terms.since)
+  billed.check_complete(sums, passage_days.union(item_days(bill)), terms.since)
+  compare(bill, sums, who_may_pay_twice(bill, sums, terms, proof_only(sent)), terms)
 }
 
 pub proof fn nobody_is_adjusted_above_the_cap(
@@ -119,12 +122,12 @@ pub proof fn running_again_charges_nothing(
   }
 }
 
-fn compare(bill: Bill, sums: Billed, held_on_since: Set<Text>, terms: Terms) -> Adjustments {
+fn compare(bill: Bill, sums: Sums, held_on_since: Set<Text>, terms: Terms) -> Adjustments {
   claim every vehicle: Text, day: Date {
     shows(
       row_on(result, vehicle, day),
       day >= terms.since,
-      billed.sum_on(sums, vehicle, day),
+      billed.look_up(sums, vehicle, day),
       due_on(bill, vehicle, day),
     )
   }
@@ -146,7 +149,7 @@ fn compare(bill: Bill, sums: Billed, held_on_since: Set<Text>, terms: Terms) -> 
         shows(
           row_on(adjustments, done, day),
           day >= terms.since,
-          billed.sum_on(sums, done, day),
+          billed.look_up(sums, done, day),
           due_on(bill, done, day),
         )
       }
@@ -163,23 +166,32 @@ fn compare(bill: Bill, sums: Billed, held_on_since: Set<Text>, terms: Terms) -> 
 
 // A late passage can move a link over midnight into `since`. The day before gets no credit for it,
 // so these vehicles could pay for it twice.
-fn who_may_pay_twice(bill: Bill, sent: [billed.Row], terms: Terms) -> Set<Text> {
+fn who_may_pay_twice(
+  bill: Bill,
+  sums: Sums,
+  terms: Terms,
+  sent: ProofOnly<List<billed.Row>>,
+) -> Set<Text> {
+  proved require if terms.since.plus_days(-1) is some(day) {
+    every vehicle: Text {
+      billed.look_up(sums, vehicle, day) == billed.billed_on(sent, vehicle, day)
+    }
+  }
+
   claim every vehicle: Text {
     result.has(vehicle) == may_pay_twice(bill, sent, terms, vehicle)
   }
 
   var held_on_since = Set<Text>()
   day_before = terms.since.plus_days(-1) else return held_on_since
-  billed_cents = billed.cents_on(sent, day_before)
   for vehicle, items in bill {
     invariant every done: Text {
       held_on_since.has(done) == (not _rest.has(done) and may_pay_twice(bill, sent, terms, done))
     }
 
+    sum = sums.get(vehicle)?.get(day_before) else 0
     due = items.sum(item => if item.day == day_before { item.charged.units } else { 0 })
-    if (billed_cents.get(vehicle) else 0) > due and any_trip_into_since(items, terms) {
-      held_on_since.add(vehicle)
-    }
+    if sum > due and any_trip_into_since(items, terms) { held_on_since.add(vehicle) }
   }
 
   held_on_since
@@ -211,7 +223,7 @@ fn item_days(bill: Bill) -> Set<Date> {
   days
 }
 
-fn vehicles_of(bill: Bill, sums: Billed) -> List<Text> {
+fn vehicles_of(bill: Bill, sums: Sums) -> List<Text> {
   claim every vehicle: Text {
     result.has(vehicle) == (bill.has(vehicle) or sums.has(vehicle))
   }
@@ -223,24 +235,20 @@ fn vehicles_of(bill: Bill, sums: Billed) -> List<Text> {
 }
 
 // Compares one vehicle's items with what it was billed.
-fn differences(
-  items: [Item],
-  billed_by_day: Map<Date, Money>,
-  since: Date,
-) -> Map<Date, Adjustment> {
+fn differences(items: [Item], billed_cents: Map<Date, i128>, since: Date) -> Map<Date, Adjustment> {
   claim every day: Date {
     result.has(day)
-      == (day >= since and billed.units_on(billed_by_day, day) != caps.charged_on(items, day))
+      == (day >= since and (billed_cents.get(day) else 0) != caps.charged_on(items, day))
   }
 
   claim every day, adjustment in result {
-    adjustment.billed.units == billed.units_on(billed_by_day, day)
+    adjustment.billed.units == (billed_cents.get(day) else 0)
       and adjustment.due.units == caps.charged_on(items, day)
       and not adjustment.is_held
   }
 
   rated = totals.by(items, item => item.day)
-  only_billed = billed_by_day.keys().filter(day => not rated.has(day)).sorted()
+  only_billed = billed_cents.keys().filter(day => not rated.has(day)).sorted()
   candidates = merged(rated.keys(), only_billed)
 
   var days = Map<Date, Adjustment>()
@@ -248,7 +256,7 @@ fn differences(
     invariant every done, adjustment in days {
       done >= since
         and adjustment.billed != adjustment.due
-        and adjustment.billed.units == billed.units_on(billed_by_day, done)
+        and adjustment.billed.units == (billed_cents.get(done) else 0)
         and adjustment.due.units == caps.charged_on(items, done)
         and not adjustment.is_held
     }
@@ -256,12 +264,16 @@ fn differences(
     invariant every done in candidates[..at] {
       days.has(done)
         or done < since
-        or billed.units_on(billed_by_day, done) == caps.charged_on(items, done)
+        or (billed_cents.get(done) else 0) == caps.charged_on(items, done)
     }
 
-    (sum, due) = (billed_by_day.get(day) else 0, rated.get(day)?.charged else 0)
+    if day < since { continue }
+
+    // This fits, since `billed.check_size` has passed the days that are compared.
+    sum = Money.units(Int(billed_cents.get(day) else 0))
+    due = rated.get(day)?.charged else 0
     prove due.units == caps.charged_on(items, day)
-    if day >= since and due != sum { days[day] = Adjustment { billed: sum, due } }
+    if due != sum { days[day] = Adjustment { billed: sum, due } }
   }
 
   days

@@ -1,12 +1,16 @@
 import ./helpers { billed_rows, date }
 
-fn sums_of(rows: Str, since: Str = "01") -> Billed { add_up(billed_rows(rows), date(since)) }
+fn sums_of(text: Str, since: Str = "01") -> Sums {
+  rows = billed_rows(text)
+  check_size(rows, date(since))
+  add_up(rows, date(since))
+}
 
 test "a vehicle's rows for a day are added up, and equal rows each count" {
   sums = sums_of("CAR 04 5, VAN 04 1, CAR 05 2, CAR 04 5, CAR 04 -1.50")
   expect sums.keys() == ["CAR", "VAN"]
-  expect sums["CAR"].map((day, sum) => "{day} {sum}") == ["2027-01-04 8.50", "2027-01-05 2.00"]
-  expect sums["VAN"][date("04")] == 1
+  expect sums["CAR"].map((day, sum) => "{day} {sum}") == ["2027-01-04 850", "2027-01-05 200"]
+  expect sums["VAN"][date("04")] == 100
 }
 
 test "rows that are too large to add up are refused, in any order" {
@@ -26,7 +30,9 @@ test "rows before the first day are left out, however large" {
   expect sums.keys() == ["CAR"] and sums["CAR"].keys() == [date("04")]
 }
 
-fn check_on_the_4th(rows: Str) { check(sums_of(rows), Set.of([date("04")])) }
+fn check_on_the_4th(rows: Str) {
+  check_complete(sums_of(rows), Set.of([date("04")]), date("01"))
+}
 
 test "a day's sum decides whether it's refused, and not its rows" {
   check_on_the_4th("CAR 04 -1, CAR 04 1, VAN 04 0.01, CAR 05 2, CAR 05 -2, VAN 06 0")
