@@ -15,12 +15,12 @@ pub spec fn lists_the_differences(
   adjusted: Adjustments,
   bill: Bill,
   sent: [billed.Row],
-  since: Date,
+  since: Date?,
 ) -> Bool {
   every vehicle: Text, day: Date {
     shows(
       row_on(adjusted, vehicle, day),
-      day >= since,
+      billed.is_included(day, since),
       billed.billed_on(sent, vehicle, day),
       due_on(bill, vehicle, day),
     )
@@ -68,10 +68,10 @@ pub spec fn adjusted_on(adjusted: Adjustments, vehicle: Str, day: Date) -> Int {
 
 // With its adjustment, each day that's compared has been billed exactly what's due, or else less,
 // and is marked as held.
-pub spec fn settles(adjusted: Adjustments, bill: Bill, sent: [billed.Row], since: Date) -> Bool {
+pub spec fn settles(adjusted: Adjustments, bill: Bill, sent: [billed.Row], since: Date?) -> Bool {
   every vehicle: Text, day: Date {
     paid = billed.billed_on(sent, vehicle, day) + adjusted_on(adjusted, vehicle, day)
-    day < since
+    not billed.is_included(day, since)
       or paid == due_on(bill, vehicle, day)
       or paid < due_on(bill, vehicle, day) and row_on(adjusted, vehicle, day)?.status() == :held
   }
@@ -88,16 +88,17 @@ pub spec fn spans_trip(items: [Item], first: Int, last: Int) -> Bool {
 
 // One of the trips begins before the first day that's compared, and ends on or after it.
 pub spec fn has_trip_into_since(items: [Item], terms: Terms) -> Bool {
+  since = terms.since else return false
   any first: Int, last: Int {
     spans_trip(items, first, last)
-      and terms.zone.to_local(items[first].stretch.entered).date < terms.since
-      and terms.zone.to_local(items[last].stretch.exited).date >= terms.since
+      and terms.zone.to_local(items[first].stretch.entered).date < since
+      and terms.zone.to_local(items[last].stretch.exited).date >= since
   }
 }
 
 // The vehicle has a trip into `since`, and was billed more than is due for the day before.
 pub spec fn may_pay_twice(bill: Bill, sent: [billed.Row], terms: Terms, vehicle: Str) -> Bool {
-  terms.since.plus_days(-1) is some(day_before)
+  terms.since?.plus_days(-1) is some(day_before)
     and bill.get(vehicle) is some(items)
     and has_trip_into_since(items, terms)
     and billed.billed_on(sent, vehicle, day_before) > due_on(bill, vehicle, day_before)
@@ -111,14 +112,13 @@ pub spec fn overcharges_no_trip_into_since(
   sent: [billed.Row],
   terms: Terms,
 ) -> Bool {
-  day_before = terms.since.plus_days(-1) else return true
+  since = terms.since else return true
+  day_before = since.plus_days(-1) else return true
   every vehicle, items in bill {
-    debit = adjusted_on(adjusted, vehicle, terms.since)
+    debit = adjusted_on(adjusted, vehicle, since)
     if debit > 0 and has_trip_into_since(items, terms) {
-      billed.billed_on(sent, vehicle, day_before)
-          + billed.billed_on(sent, vehicle, terms.since)
-          + debit
-        <= due_on(bill, vehicle, day_before) + due_on(bill, vehicle, terms.since)
+      billed.billed_on(sent, vehicle, day_before) + billed.billed_on(sent, vehicle, since) + debit
+        <= due_on(bill, vehicle, day_before) + due_on(bill, vehicle, since)
     }
   }
 }
@@ -141,11 +141,13 @@ pub spec fn seems_complete(
   bill: Bill,
   passage_days: Set<Date>,
   sent: [billed.Row],
-  since: Date,
+  since: Date?,
 ) -> Bool {
   every vehicle: Text, day: Date {
     sum = billed.billed_on(sent, vehicle, day)
-    day < since or sum == 0 or sum > 0 and (passage_days.has(day) or has_item_on(bill, day))
+    not billed.is_included(day, since)
+      or sum == 0
+      or sum > 0 and (passage_days.has(day) or has_item_on(bill, day))
   }
 }
 

@@ -12,8 +12,11 @@ import ./totals
 
 pub type MinDebit = Money where it >= 0, "can't be negative"
 
-// Days before `since`, by the clocks of `zone`, are left alone.
-pub data Terms { since: Date, zone: Zone, min_debit: MinDebit }
+// Days before `since`, by the clocks of `zone`, are left alone. Without it, all are compared.
+pub data Terms { since: Date?, zone: Zone, min_debit: MinDebit }
+
+// This day is never compared or refused, but what it was billed can hold a debit.
+fn Terms.day_before(self) -> Date? { @since?.plus_days(-1) }
 
 // A debit that's `held` is too small to collect yet, or may be on the bill for the day before.
 pub type Status = debit | credit | held
@@ -64,20 +67,18 @@ pub fn work_out(
   claim if fails :too_large { billed.is_vast(sent) }
   claim if succeeds { seems_complete(bill, passage_days, sent, terms.since) }
   claim if fails :below_zero(vehicle, day) {
-    day >= terms.since and billed.billed_on(sent, vehicle, day) < 0
+    billed.is_included(day, terms.since) and billed.billed_on(sent, vehicle, day) < 0
   }
 
   claim if fails :no_traffic(day) {
-    day >= terms.since
+    billed.is_included(day, terms.since)
       and not passage_days.has(day)
       and not has_item_on(bill, day)
       and any vehicle: Text { billed.billed_on(sent, vehicle, day) > 0 }
   }
 
   billed.check_size(sent, terms.since)
-
-  // The day before `since` is never compared or refused, but it can hold a debit.
-  sums = billed.add_up(sent, terms.since.plus_days(-1) else terms.since)
+  sums = billed.add_up(sent, terms.day_before())
   billed.check_complete(sums, passage_days.union(item_days(bill)), terms.since)
   compare(bill, sums, who_may_pay_twice(bill, sums, terms, proof_only(sent)), terms)
 }
@@ -92,7 +93,7 @@ pub proof fn nobody_is_adjusted_above_the_cap(
   claim if billing.rate(arrived, tariff) returns bill
       and work_out(bill, passage_days, sent, terms) returns adjusted {
     every vehicle: Text, day: Date {
-      day < terms.since
+      not billed.is_included(day, terms.since)
         or billed.billed_on(sent, vehicle, day) + adjusted_on(adjusted, vehicle, day)
           <= tariff.caps.of(vehicle).units
     }
@@ -126,7 +127,7 @@ fn compare(bill: Bill, sums: Sums, held_on_since: Set<Text>, terms: Terms) -> Ad
   claim every vehicle: Text, day: Date {
     shows(
       row_on(result, vehicle, day),
-      day >= terms.since,
+      billed.is_included(day, terms.since),
       billed.look_up(sums, vehicle, day),
       due_on(bill, vehicle, day),
     )
@@ -148,7 +149,7 @@ fn compare(bill: Bill, sums: Sums, held_on_since: Set<Text>, terms: Terms) -> Ad
       if vehicles[..at].has(done) {
         shows(
           row_on(adjustments, done, day),
-          day >= terms.since,
+          billed.is_included(day, terms.since),
           billed.look_up(sums, done, day),
           due_on(bill, done, day),
         )
@@ -172,7 +173,7 @@ fn who_may_pay_twice(
   terms: Terms,
   sent: ProofOnly<List<billed.Row>>,
 ) -> Set<Text> {
-  proved require if terms.since.plus_days(-1) is some(day) {
+  proved require if terms.day_before() is some(day) {
     every vehicle: Text {
       billed.look_up(sums, vehicle, day) == billed.billed_on(sent, vehicle, day)
     }
@@ -183,7 +184,7 @@ fn who_may_pay_twice(
   }
 
   var held_on_since = Set<Text>()
-  day_before = terms.since.plus_days(-1) else return held_on_since
+  day_before = terms.day_before() else return held_on_since
   for vehicle, items in bill {
     invariant every done: Text {
       held_on_since.has(done) == (not _rest.has(done) and may_pay_twice(bill, sent, terms, done))
@@ -200,10 +201,11 @@ fn who_may_pay_twice(
 fn any_trip_into_since(items: [Item], terms: Terms) -> Bool {
   claim result == has_trip_into_since(items, terms)
 
+  since = terms.since else return false
   totals.by(items, item => item.stretch.trip).any((_, trip) => {
     begins = terms.zone.to_local(items[trip.first].stretch.entered).date
     ends = terms.zone.to_local(items[trip.last].stretch.exited).date
-    begins < terms.since <= ends
+    begins < since <= ends
   })
 }
 
@@ -235,10 +237,15 @@ fn vehicles_of(bill: Bill, sums: Sums) -> List<Text> {
 }
 
 // Compares one vehicle's items with what it was billed.
-fn differences(items: [Item], billed_cents: Map<Date, i128>, since: Date) -> Map<Date, Adjustment> {
+fn differences(
+  items: [Item],
+  billed_cents: Map<Date, i128>,
+  since: Date?,
+) -> Map<Date, Adjustment> {
   claim every day: Date {
     result.has(day)
-      == (day >= since and (billed_cents.get(day) else 0) != caps.charged_on(items, day))
+      == (billed.is_included(day, since)
+        and (billed_cents.get(day) else 0) != caps.charged_on(items, day))
   }
 
   claim every day, adjustment in result {
@@ -254,7 +261,7 @@ fn differences(items: [Item], billed_cents: Map<Date, i128>, since: Date) -> Map
   var days = Map<Date, Adjustment>()
   for at, day in candidates {
     invariant every done, adjustment in days {
-      done >= since
+      billed.is_included(done, since)
         and adjustment.billed != adjustment.due
         and adjustment.billed.units == (billed_cents.get(done) else 0)
         and adjustment.due.units == caps.charged_on(items, done)
@@ -263,11 +270,11 @@ fn differences(items: [Item], billed_cents: Map<Date, i128>, since: Date) -> Map
 
     invariant every done in candidates[..at] {
       days.has(done)
-        or done < since
+        or not billed.is_included(done, since)
         or (billed_cents.get(done) else 0) == caps.charged_on(items, done)
     }
 
-    if day < since { continue }
+    if not billed.is_on_or_after(day, since) { continue }
 
     // This fits, since `billed.check_size` has passed the days that are compared.
     sum = Money.units(Int(billed_cents.get(day) else 0))

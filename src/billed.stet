@@ -29,20 +29,32 @@ pub spec fn is_vast(rows: [Row]) -> Bool {
   rows.sum(row => max(row.charged.units, -row.charged.units)) > Int.max_value()
 }
 
-// Days before `from` are left out.
-pub fn add_up(rows: [Row], from: Date) -> Sums {
+// Without `--since`, every day is included.
+pub spec fn is_included(day: Date, since: Date?) -> Bool {
+  if since is some(first) { day >= first }
+}
+
+pub fn is_on_or_after(day: Date, since: Date?) -> Bool {
+  claim result == is_included(day, since)
+
+  if since is some(first) { day >= first } else { true }
+}
+
+// Days before `since` are left out.
+pub fn add_up(rows: [Row], since: Date?) -> Sums {
   claim every vehicle: Text, day: Date {
-    look_up(result, vehicle, day) == if day < from { 0 } else { billed_on(rows, vehicle, day) }
+    look_up(result, vehicle, day)
+      == if is_included(day, since) { billed_on(rows, vehicle, day) } else { 0 }
   }
 
   var sums = Sums()
   for at, row in rows {
     invariant every vehicle: Text, day: Date {
       look_up(sums, vehicle, day)
-        == if day < from { 0 } else { billed_on(rows[..at], vehicle, day) }
+        == if is_included(day, since) { billed_on(rows[..at], vehicle, day) } else { 0 }
     }
 
-    if row.day < from { continue }
+    if not is_on_or_after(row.day, since) { continue }
     sums.get_or_insert(row.vehicle, Map()).get_or_insert(row.day, 0) += row.charged.units
   }
 
@@ -50,33 +62,49 @@ pub fn add_up(rows: [Row], from: Date) -> Sums {
 }
 
 // With charges and refunds taken apart, any sum of the rows that pass fits in a Money.
-pub fn check_size(rows: [Row], since: Date) {
+pub fn check_size(rows: [Row], since: Date?) {
   claim if fails { fails :too_large and is_vast(rows) }
 
-  charges = rows.sum(row => if row.day < since { 0 } else { i128(max(row.charged.units, 0)) })
-  refunds = rows.sum(row => if row.day < since { 0 } else { i128(min(row.charged.units, 0)) })
+  charges = rows.sum(row => if is_on_or_after(row.day, since) {
+    i128(max(row.charged.units, 0))
+  } else {
+    0
+  })
+
+  refunds = rows.sum(row => if is_on_or_after(row.day, since) {
+    i128(min(row.charged.units, 0))
+  } else {
+    0
+  })
+
   if max(charges, -refunds) > Int.max_value() { fail Refusal.too_large }
 }
 
 // `traffic` has each day on which any vehicle has a passage or an item.
-pub fn check_complete(sums: Sums, traffic: Set<Date>, since: Date) {
+pub fn check_complete(sums: Sums, traffic: Set<Date>, since: Date?) {
   claim never fails :too_large
   claim if succeeds {
     every vehicle: Text, day: Date {
       sum = look_up(sums, vehicle, day)
-      day < since or sum == 0 or sum > 0 and traffic.has(day)
+      not is_included(day, since) or sum == 0 or sum > 0 and traffic.has(day)
     }
   }
 
-  claim if fails :below_zero(vehicle, day) { day >= since and look_up(sums, vehicle, day) < 0 }
-  claim if fails :no_traffic(day) {
-    day >= since and not traffic.has(day) and any vehicle: Text { look_up(sums, vehicle, day) > 0 }
+  claim if fails :below_zero(vehicle, day) {
+    is_included(day, since) and look_up(sums, vehicle, day) < 0
   }
 
-  below_zero = earliest(sums, (day, sum) => day >= since and sum < 0)
+  claim if fails :no_traffic(day) {
+    is_included(day, since)
+      and not traffic.has(day)
+      and any vehicle: Text { look_up(sums, vehicle, day) > 0 }
+  }
+
+  below_zero = earliest(sums, (day, sum) => is_on_or_after(day, since) and sum < 0)
   if below_zero is some((day, vehicle)) { fail Refusal.below_zero(vehicle, day) }
 
-  no_traffic = earliest(sums, (day, sum) => day >= since and sum > 0 and not traffic.has(day))
+  no_traffic =
+    earliest(sums, (day, sum) => is_on_or_after(day, since) and sum > 0 and not traffic.has(day))
   if no_traffic is some((day, _)) { fail Refusal.no_traffic(day) }
 }
 

@@ -30,9 +30,7 @@ test "rows before the first day are left out, however large" {
   expect sums.keys() == ["CAR"] and sums["CAR"].keys() == [date("04")]
 }
 
-fn check_on_the_4th(rows: Str) {
-  check_complete(sums_of(rows), Set.of([date("04")]), date("01"))
-}
+fn check_on_the_4th(rows: Str) { check_complete(sums_of(rows), Set.of([date("04")]), none) }
 
 test "a day's sum decides whether it's refused, and not its rows" {
   check_on_the_4th("CAR 04 -1, CAR 04 1, VAN 04 0.01, CAR 05 2, CAR 05 -2, VAN 06 0")

@@ -50,8 +50,6 @@ Options is cli.Cli {
 type Files = List<cli.File> where it.size > 0
 type Span = Duration where it >= 0s, "can't be negative"
 
-const first_day = Date { year: 0, month: 1, day: 1 }  // No date is earlier.
-
 // The ways that a run can fail. Each one holds the message for the user.
 type Failure = invalid_input(Text) | read_failed(Text) | write_failed(Text)
 
@@ -64,11 +62,11 @@ fn load<T: Owned>(file: cli.File, parse: fn(Str) -> T fails tables.Invalid) -> T
 }
 
 // Equal rows each count, so a file that's given twice would be refunded in full.
-fn load_billed(files: [cli.File], since: Date) -> List<billed.Row> {
+fn load_billed(files: [cli.File], since: Date?) -> List<billed.Row> {
   var sent = List<billed.Row>(), name_by_contents = Map<Text, Text>()
   for file in files {
     (contents, rows) = load(file, text => (copy text, inputs.read_billed(text)))
-    if rows.any(row => row.day >= since and row.charged != 0) {
+    if rows.any(row => billed.is_on_or_after(row.day, since) and row.charged != 0) {
       if name_by_contents.get(contents) is some(first) {
         fail Failure.invalid_input(
           "{first} and {file.text()} are the same, so their rows would count twice"
@@ -113,7 +111,7 @@ fn run(options: Options, local: Zone) {
 // Returns the summary.
 fn print_adjustments(options: Options, take arrived: List<Passage>, tariff: Tariff) -> Text {
   terms = adjustments.Terms {
-    since: options.since else first_day,
+    since: options.since,
     zone: tariff.road.zone,
     min_debit: options.min_debit else 0,
   }

@@ -4,6 +4,7 @@ import io
 import time { Date }
 import zone { Zone }
 import ./adjustments { Adjustments, Status }
+import ./billed
 import ./billing { Bill, Tariff }
 import ./caps { Item }
 import ./money { Money }
@@ -70,10 +71,12 @@ fn line_with_amount(cells: [Text], amount: Money) -> Text {
   "{line.trim_suffix("\n")},{quote}{amount}{quote}\n"
 }
 
-pub fn adjustments_summary(adjusted: Adjustments, bill: Bill, since: Date) -> Text {
+pub fn adjustments_summary(adjusted: Adjustments, bill: Bill, since: Date?) -> Text {
   var review_gaps = 0
   for _, items in bill {
-    review_gaps += items.count(item => item.day >= since and item.stretch.kind is :review(_))
+    review_gaps += items.count(
+      item => billed.is_on_or_after(item.day, since) and item.stretch.kind is :review(_)
+    )
   }
 
   (debited, credited) = (total_of(adjusted, :debit), total_of(adjusted, :credit))
