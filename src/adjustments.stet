@@ -64,6 +64,7 @@ pub fn work_out(
   claim if succeeds { overcharges_no_trip_into_since(result, bill, sent, terms) }
 
   // It's refused just when a file seems to be missing, or the amounts are too large.
+  claim never fails :doubled(_, _)
   claim if fails :too_large { billed.is_vast(sent) }
   claim if succeeds { seems_complete(bill, passage_days, sent, terms.since) }
   claim if fails :below_zero(vehicle, day) {

@@ -1,4 +1,4 @@
-// Adds up the bills that were already sent, and refuses them if a file seems to be missing.
+// Adds up the bills that were already sent, and refuses them if a file seems doubled or missing.
 import time { Date }
 import ./money { Money }
 
@@ -10,9 +10,20 @@ pub data Row { vehicle: Text, day: Date, charged: Money }
 pub type Sums = Map<Text, Map<Date, i128>>
 
 pub type Refusal =
+  | doubled(Text, Text)  // these two files have the same bytes
   | too_large
   | below_zero(Text, Date)  // this vehicle was refunded more than it was charged
   | no_traffic(Date)        // somebody was billed for this day, but none of its passages were given
+
+pub fn Refusal.message(self) -> Text {
+  match self {
+    :doubled(first, second) => "{first} and {second} are the same, so their rows would count twice"
+    :too_large => "the billed amounts are too large to add up"
+    :below_zero(vehicle, day) =>
+      "{vehicle} was billed less than zero for {day}, so a bill may be missing"
+    :no_traffic(day) => "{day} was billed but has no passages, so a file of them may be missing"
+  }
+}
 
 // What the rows add up to for this vehicle and day, in cents.
 pub spec fn billed_on(rows: [Row], vehicle: Str, day: Date) -> Int {
@@ -61,6 +72,18 @@ pub fn add_up(rows: [Row], since: Date?) -> Sums {
   sums
 }
 
+pub type SeenFiles { name_by_contents: Map<Text, Text> }
+
+pub fn SeenFiles.new() -> SeenFiles { SeenFiles { name_by_contents: Map() } }
+
+// Equal rows each count, so a file that's given twice would be refunded in full. It's refused,
+// unless all of its `rows` from `since` on are 0.00.
+pub fn SeenFiles.add(edit self, name: Str, take contents: Text, rows: [Row], since: Date?) {
+  if not rows.any(row => is_on_or_after(row.day, since) and row.charged != 0) { return }
+  if @name_by_contents.get(contents) is some(first) { fail Refusal.doubled(first, name) }
+  @name_by_contents[contents] = name
+}
+
 // With charges and refunds taken apart, any sum of the rows that pass fits in a Money.
 pub fn check_size(rows: [Row], since: Date?) {
   claim if fails { fails :too_large and is_vast(rows) }
@@ -82,7 +105,7 @@ pub fn check_size(rows: [Row], since: Date?) {
 
 // `traffic` has each day on which any vehicle has a passage or an item.
 pub fn check_complete(sums: Sums, traffic: Set<Date>, since: Date?) {
-  claim never fails :too_large
+  claim never fails :too_large | :doubled(_, _)
   claim if succeeds {
     every vehicle: Text, day: Date {
       sum = look_up(sums, vehicle, day)

@@ -61,20 +61,11 @@ fn load<T: Owned>(file: cli.File, parse: fn(Str) -> T fails tables.Invalid) -> T
   }
 }
 
-// Equal rows each count, so a file that's given twice would be refunded in full.
 fn load_billed(files: [cli.File], since: Date?) -> List<billed.Row> {
-  var sent = List<billed.Row>(), name_by_contents = Map<Text, Text>()
+  var sent = List<billed.Row>(), seen = billed.SeenFiles.new()
   for file in files {
     (contents, rows) = load(file, text => (copy text, inputs.read_billed(text)))
-    if rows.any(row => billed.is_on_or_after(row.day, since) and row.charged != 0) {
-      if name_by_contents.get(contents) is some(first) {
-        fail Failure.invalid_input(
-          "{first} and {file.text()} are the same, so their rows would count twice"
-        )
-      }
-
-      name_by_contents[contents] = file.text()
-    }
+    seen.add(file.text(), contents, rows, since) catch refusal { fail refused(refusal) }
 
     sent.append(rows)
   }
@@ -120,21 +111,14 @@ fn print_adjustments(options: Options, take arrived: List<Passage>, tariff: Tari
   passage_days = adjustments.local_days(arrived, tariff.road.zone)
   bill = billing.rate(arrived, tariff)
   adjusted = adjustments.work_out(bill, passage_days, sent, terms) catch refusal {
-    fail Failure.invalid_input(explain(refusal))
+    fail refused(refusal)
   }
 
   io.with_stdout(add => reports.write_adjustments(adjusted, add)) catch e { fail lost_output(e) }
   reports.adjustments_summary(adjusted, bill, terms.since)
 }
 
-fn explain(refusal: billed.Refusal) -> Text {
-  match refusal {
-    :too_large => "the billed amounts are too large to add up"
-    :below_zero(vehicle, day) =>
-      "{vehicle} was billed less than zero for {day}, so a bill may be missing"
-    :no_traffic(day) => "{day} was billed but has no passages, so a file of them may be missing"
-  }
-}
+fn refused(refusal: billed.Refusal) -> Failure { :invalid_input(refusal.message()) }
 
 fn lost_output(e: io.Error) -> Failure { :write_failed("the output is incomplete: {e.text()}") }
 
