@@ -6,13 +6,14 @@ import time { Date }
 import tzdata
 import zone { Zone }
 import ./adjustments
+import ./adjustments_report
 import ./billed
 import ./billing { Tariff }
 import ./inputs
 import ./money { Price }
 import ./network { Network }
 import ./passages { Passage }
-import ./reports { Report }
+import ./reports
 import ./tables
 
 // Turns toll gantry passages into priced trips, and prints the charges as CSV.
@@ -47,6 +48,7 @@ Options is cli.Cli {
   min_debit as "--min-debit AMOUNT"
 }
 
+type Report = items | trips | days | review | adjustments
 type Files = List<cli.File> where it.size > 0
 type Span = Duration where it >= 0s, "can't be negative"
 
@@ -85,18 +87,22 @@ fn run(options: Options, local: Zone) {
   var arrived = List<Passage>()
   for file in options.passages { arrived.append(load(file, inputs.read_passages)) }
 
-  summary = if options.report is :adjustments {
-    print_adjustments(options, arrived, tariff)
-  } else {
-    bill = billing.rate(arrived, tariff)
-    io.with_stdout(add => reports.write(options.report, bill, tariff, add)) catch e {
-      fail lost_output(e)
-    }
-
-    reports.summary(bill)
+  summary = match options.report {
+    :items => print_bill(:items, arrived, tariff)
+    :trips => print_bill(:trips, arrived, tariff)
+    :days => print_bill(:days, arrived, tariff)
+    :review => print_bill(:review, arrived, tariff)
+    :adjustments => print_adjustments(options, arrived, tariff)
   }
 
   io.print_error("gantry: {summary}")
+}
+
+// Returns the summary.
+fn print_bill(layout: reports.Layout, take arrived: List<Passage>, tariff: Tariff) -> Text {
+  bill = billing.rate(arrived, tariff)
+  io.with_stdout(add => reports.write(layout, bill, tariff, add)) catch e { fail lost_output(e) }
+  reports.summary(bill)
 }
 
 // Returns the summary.
@@ -114,8 +120,8 @@ fn print_adjustments(options: Options, take arrived: List<Passage>, tariff: Tari
     fail refused(refusal)
   }
 
-  io.with_stdout(add => reports.write_adjustments(adjusted, add)) catch e { fail lost_output(e) }
-  reports.adjustments_summary(adjusted, bill, terms.since)
+  io.with_stdout(add => adjustments_report.write(adjusted, add)) catch e { fail lost_output(e) }
+  adjustments_report.summary(adjusted, bill, terms.since)
 }
 
 fn refused(refusal: billed.Refusal) -> Failure { :invalid_input(refusal.message()) }

@@ -1,32 +1,26 @@
-// Writes a bill, or its adjustments, as CSV.
+// Writes a bill as CSV.
 import csv
 import io
-import time { Date }
 import zone { Zone }
-import ./adjustments { Adjustments, Status }
-import ./billed
 import ./billing { Bill, Tariff }
 import ./caps { Item }
 import ./money { Money }
 import ./totals { Total }
 
-pub table Report | columns: Str {
+pub table Layout | columns: Str {
   items          | "vehicle,trip,day,from,to,entered,exited,kind,reason,price,cap_discount,charged"
   trips          | "vehicle,trip,from,to,entered,exited,inferred_links,review_gaps,price,cap_discount,charged"
   days           | "vehicle,day,cap,inferred_links,review_gaps,price,cap_discount,charged"
   review         | "vehicle,trip,from,to,entered,exited,reason"
-  adjustments    | "vehicle,day,billed,due,status,charged"
 }
 
-pub fn write(report: Report, bill: Bill, tariff: Tariff, add: fn([u8]) fails io.Error) {
-  proved require report is not :adjustments
-
-  add("{report.columns}\n")
+pub fn write(layout: Layout, bill: Bill, tariff: Tariff, add: fn([u8]) fails io.Error) {
+  add("{layout.columns}\n")
 
   // Names come from outside, so this is the writer that keeps a spreadsheet from running them.
   var sheet = csv.Writer.for_people(',', line_ending: :lf)
   for vehicle, items in bill {
-    for row in rows(report, vehicle, items, tariff) { sheet.write_row(row) }
+    for row in rows(layout, vehicle, items, tariff) { sheet.write_row(row) }
     add(sheet.take_text())
   }
 }
@@ -43,64 +37,11 @@ pub fn summary(bill: Bill) -> Text {
   "{vehicles}, {charged} charged, {for_review(review_gaps)}"
 }
 
-fn for_review(gaps: Int) -> Text { "{gaps.with_noun("gap", "gaps")} for review" }
+pub fn for_review(gaps: Int) -> Text { "{gaps.with_noun("gap", "gaps")} for review" }
 
-pub fn write_adjustments(adjusted: Adjustments, add: fn([u8]) fails io.Error) {
-  add("{Report.adjustments.columns}\n")
-  for vehicle, days in adjusted {
-    for day, adjustment in days {
-      cells: List<Text> = [
-        vehicle,
-        "{day}",
-        "{adjustment.billed}",
-        "{adjustment.due}",
-        adjustment.status().name,
-      ]
-      add(line_with_amount(cells, adjustment.charged()))
-    }
-  }
-}
-
-// The writer would quote every cell of a row that has a minus sign. That's only needed if the row's
-// name is a risk, so otherwise the amount is added bare.
-fn line_with_amount(cells: [Text], amount: Money) -> Text {
-  var sheet = csv.Writer.for_people(',', line_ending: :lf)
-  sheet.write_row(cells)
-  line = sheet.take_text()
-  quote = if line.ends_with("\"\n") { "\"" } else { "" }
-  "{line.trim_suffix("\n")},{quote}{amount}{quote}\n"
-}
-
-pub fn adjustments_summary(adjusted: Adjustments, bill: Bill, since: Date?) -> Text {
-  var review_gaps = 0
-  for _, items in bill {
-    review_gaps += items.count(
-      item => billed.is_on_or_after(item.day, since) and item.stretch.kind is :review(_)
-    )
-  }
-
-  (debited, credited) = (total_of(adjusted, :debit), total_of(adjusted, :credit))
-  held = total_of(adjusted, :held)
-  "{debited} debited, {credited} credited, {held} held, {for_review(review_gaps)}"
-}
-
-// How far billed is from due, over all the adjustments that have this status.
-fn total_of(adjusted: Adjustments, status: Status) -> Money {
-  var total: Money = 0
-  for _, days in adjusted {
-    for _, adjustment in days {
-      if adjustment.status() == status { total += (adjustment.due - adjustment.billed).abs() }
-    }
-  }
-
-  total
-}
-
-fn rows(report: Report, vehicle: Str, items: [Item], tariff: Tariff) -> List<List<Text>> {
-  proved require report is not :adjustments
-
+fn rows(layout: Layout, vehicle: Str, items: [Item], tariff: Tariff) -> List<List<Text>> {
   local = tariff.road.zone
-  match report {
+  match layout {
     :items => items.map(item => item_row(vehicle, item, local))
     :trips => totals.by(items, item => item.stretch.trip).map((trip, total) => {
       row: List<Text> = [vehicle, "{trip}"]
@@ -111,7 +52,6 @@ fn rows(report: Report, vehicle: Str, items: [Item], tariff: Tariff) -> List<Lis
       row + total_cells(total)
     })
     :review => items.filter_map(item => review_row(vehicle, item, local))
-    :adjustments => never
   }
 }
 
