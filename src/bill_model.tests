@@ -5,12 +5,12 @@ import zone
 import ./helpers
 import ./model { World, amount_text }
 
-data Sighting { vehicle: Text, tick: Int, gantry: Text }
+data Passage { vehicle: Text, tick: Int, gantry: Text }
 
 // Caps and the fee are in cents, and the pause and the reread window are in ticks.
 pub data Traffic {
   world: World,
-  seen: List<Sighting>,
+  seen: List<Passage>,
   standard_cap: Int,
   van_cap: Int,
   pause: Int,
@@ -20,16 +20,16 @@ pub data Traffic {
 
 const vehicles: [Str; 3] = ["CAR", "CAR2", "VAN"]
 
-// Sightings may be at the same instant, at the same gantry, or at one that isn't in the network.
+// Passages may be at the same instant, at the same gantry, or at one that isn't in the network.
 pub fn random_traffic(edit rng: Rng, world: World) -> Traffic {
-  var seen = List<Sighting>()
+  var seen = List<Passage>()
   for vehicle in vehicles {
     var tick = rng.below(6), gantry = "A"
     for _ in 0..rng.below(10) {
       tick += rng.below(if rng.below(5) == 0 { 16 } else { 7 })
       if rng.below(5) > 0 { gantry = model.gantry_names[rng.below(6)] }
       if rng.below(15) == 0 { gantry = "X" }
-      seen.push(Sighting { vehicle, tick, gantry })
+      seen.push(Passage { vehicle, tick, gantry })
     }
   }
 
@@ -61,19 +61,19 @@ pub fn Traffic.caps_file(self) -> Text {
   file("vehicle,cap", ["Van,{amount_text(@van_cap)}", "*,{amount_text(@standard_cap)}"])
 }
 
-// Each sighting once or twice, in any order, and with its plate and its time spelled either way.
+// Each passage once or twice, in any order, and with its plate and its time spelled either way.
 pub fn Traffic.passage_files(self, edit rng: Rng) -> (Text, Text) {
   var lines = List<Text>()
-  for sighting in @seen {
+  for passage in @seen {
     for _ in 0..1 + rng.below(2) {
-      plate = if rng.below(2) == 0 { sighting.vehicle } else { sighting.vehicle.lower_ascii() }
+      plate = if rng.below(2) == 0 { passage.vehicle } else { passage.vehicle.lower_ascii() }
       time = if rng.below(2) == 0 {
-        @timestamp(sighting.tick)
+        @timestamp(passage.tick)
       } else {
-        "{@world.clocks.moment_of(sighting.tick)}"
+        "{@world.clocks.moment_of(passage.tick)}"
       }
 
-      lines.push("{plate},{sighting.gantry},{time}")
+      lines.push("{plate},{passage.gantry},{time}")
     }
   }
 
@@ -115,14 +115,14 @@ fn Traffic.is_known(self, gantry: Str) -> Bool {
   @world.roads.any(road => road.from == gantry or road.to == gantry)
 }
 
-fn Traffic.trips_of(self, vehicle: Str) -> List<List<Sighting>> {
-  var own = List<Sighting>()
-  for sighting in @seen {
-    if sighting.vehicle == vehicle { own.push_unique(sighting) }
+fn Traffic.trips_of(self, vehicle: Str) -> List<List<Passage>> {
+  var own = List<Passage>()
+  for passage in @seen {
+    if passage.vehicle == vehicle { own.push_unique(passage) }
   }
 
-  own.sort_by(sighting => (sighting.tick, sighting.gantry[..]))
-  var trips = List<List<Sighting>>()
+  own.sort_by(passage => (passage.tick, passage.gantry[..]))
+  var trips = List<List<Passage>>()
   for at, next in own {
     if own.any(other => other.gantry == next.gantry and 0 < next.tick - other.tick <= @window) {
       continue
@@ -145,7 +145,7 @@ fn Traffic.driving(self, from: Str, to: Str) -> Int {
   direct?.ticks else @world.fastest_ticks([from], to) else 0
 }
 
-fn unbilled(first: Sighting, second: Sighting, kind: Str, reason: Str) -> List<Line> {
+fn unbilled(first: Passage, second: Passage, kind: Str, reason: Str) -> List<Line> {
   [
     Line {
       from: first.gantry,
@@ -158,7 +158,7 @@ fn unbilled(first: Sighting, second: Sighting, kind: Str, reason: Str) -> List<L
   ]
 }
 
-fn Traffic.gap_lines(self, first: Sighting, second: Sighting) -> List<Line> {
+fn Traffic.gap_lines(self, first: Passage, second: Passage) -> List<Line> {
   (from, left, to, arrived) = (first.gantry, first.tick, second.gantry, second.tick)
   if not @is_known(from) or not @is_known(to) {
     return unbilled(first, second, "review", "unknown_gantry")
@@ -196,7 +196,7 @@ fn Traffic.gap_lines(self, first: Sighting, second: Sighting) -> List<Line> {
   })
 }
 
-fn Traffic.trip_lines(self, trip: [Sighting]) -> List<Line> {
+fn Traffic.trip_lines(self, trip: [Passage]) -> List<Line> {
   if trip is [only] {
     if @is_known(only.gantry) { return unbilled(only, only, "lone", "") }
     return unbilled(only, only, "review", "unknown_gantry")
@@ -207,7 +207,7 @@ fn Traffic.trip_lines(self, trip: [Sighting]) -> List<Line> {
   @with_fee(trip[0], with_overlaps(lines))
 }
 
-fn Traffic.with_fee(self, first: Sighting, take lines: List<Line>) -> List<Line> {
+fn Traffic.with_fee(self, first: Passage, take lines: List<Line>) -> List<Line> {
   if @fee == 0 or not lines.any(line => line.kind == "observed" or line.kind == "inferred") {
     return lines
   }
@@ -233,19 +233,19 @@ fn with_overlaps(lines: [Line]) -> List<Line> {
     if line.kind == "review" { parts.push([]) }
   }
 
-  var billed = List<Line>()
+  var reviewed = List<Line>()
   for at, part_lines in parts {
     for line in part_lines {
       is_overlap = line.kind == "inferred"
         and (has_link(parts[..at], line, ["observed", "inferred"])
           or has_link(parts[at + 1..], line, ["observed"]))
-      billed.push(
+      reviewed.push(
         if is_overlap { Line { ..line, kind: "review", reason: "overlap", price: 0 } } else { line }
       )
     }
   }
 
-  billed
+  reviewed
 }
 
 fn has_link(parts: [List<Line>], link: Line, kinds: [Str]) -> Bool {
@@ -306,11 +306,10 @@ pub fn Traffic.expected(self) -> (List<(Text, Text)>, Text) {
     reviews.map(line => "{line.vehicle},{line.trip},{@span([line])},{line.reason}"),
   )
 
-  billed = vehicles.count(vehicle => @seen.any(sighting => sighting.vehicle == vehicle))
+  vehicles_seen = vehicles.count(vehicle => @seen.any(passage => passage.vehicle == vehicle))
   charged = amount_text(bill.sum(line => line.charged))
   gaps = reviews.size.with_noun("gap", "gaps")
-  summary =
-    "gantry: {billed.with_noun("vehicle", "vehicles")}, {charged} charged, {gaps} for review\n"
+  summary = "gantry: {vehicles_seen.with_noun("vehicle", "vehicles")}, {charged} charged, {gaps} for review\n"
   ([("items", items), ("trips", trips), ("days", days), ("review", review)], summary)
 }
 
@@ -335,7 +334,7 @@ data Charge { vehicle: Text, day: Text, cents: Int }
 // What's given with `--report adjustments`. `since` is empty if every day is compared.
 pub data Round { sent: List<Charge>, since: Text, min_debit: Int }
 
-// The items of an earlier run that lacked some sightings, and now and then a stray row.
+// The items of an earlier run that lacked some passages, and now and then a stray row.
 pub fn Traffic.random_round(self, edit rng: Rng) -> Round {
   early = Traffic { ..self, seen: @seen.filter(_ => rng.below(5) > 0) }
   var sent =
@@ -419,7 +418,7 @@ pub fn Traffic.expected_adjustments(self, round: Round) -> (Text, Text) {
     )
   }
 
-  given = bill.map(line => line.day) + @seen.map(sighting => @on_the_clock("%F", sighting.tick))
+  given = bill.map(line => line.day) + @seen.map(passage => @on_the_clock("%F", passage.tick))
   if by_day.first_where(one => one.billed > 0 and not given.has(one.day)) is some(one) {
     return (
       "",

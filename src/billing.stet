@@ -47,7 +47,7 @@ pub spec fn shows_no_overlap(items: [Item]) -> Bool {
 // driven in the time or at another time's price, and nobody pays for two links at once.
 pub spec fn is_fair(items: [Item], road: Network) -> Bool {
   (every item in items { trips.is_fairly_priced(road, item.stretch) })
-    and trips.have_no_hole_or_overlap(stretches_of(items))
+    and trips.are_consecutive(stretches_of(items))
 }
 
 // A trip is never cut short while the vehicle is still being read, even if only by rereads. When

@@ -1,27 +1,27 @@
 import random
-import ./helpers { in_utc, link, sightings }
+import ./helpers { link, passages_at, utc_network }
 import ./model { World }
 import ./money { Money }
 import ./network { NamedLink, Seconds }
 
 test "each vehicle has its own trips and its own cap" {
-  road = in_utc([link("A", "B", 60, "4"), link("B", "C", 60, "4")])
+  road = utc_network([link("A", "B", 60, "4"), link("B", "C", 60, "4")])
   limits = Caps { standard: 5, by_vehicle: Map.of_pairs([("VAN", caps.Cap(7))]) }
-  arrived = sightings("C 08:04:00, A 08:00:30", "VAN")
-    + sightings("B 08:02:00, C 08:04:00, A 08:00:00, A 08:00:02")
+  arrived = passages_at("C 08:04:00, A 08:00:30", "VAN")
+    + passages_at("B 08:02:00, C 08:04:00, A 08:00:00, A 08:00:02")
   bill = rate(arrived, Tariff { road, caps: limits, pause: 30m, reread_window: 1m })
   expect bill.keys() == ["CAR", "VAN"]
   expect bill["CAR"].map(item => "{item.charged}") == ["4.00", "1.00"]
   expect bill["VAN"].map(item => "{item.charged}") == ["4.00", "3.00"]
 }
 
-// Gantry A reads a vehicle each minute from 08:00 to 08:35, and then there are these sightings.
+// Gantry A reads a vehicle each minute from 08:00 to 08:35, and then there are these passages.
 fn items_after_a_jam(later: Str) -> List<Text> {
-  var arrived = sightings(later)
-  for minute in 0..=35 { arrived += sightings("A 08:{minute.zero_pad(2)}:00") }
+  var arrived = passages_at(later)
+  for minute in 0..=35 { arrived += passages_at("A 08:{minute.zero_pad(2)}:00") }
 
   limits = Caps { standard: 5, by_vehicle: Map() }
-  road = in_utc([link("A", "B", 60, "4")])
+  road = utc_network([link("A", "B", 60, "4")])
   bill = rate(arrived, Tariff { road, caps: limits, pause: 30m, reread_window: 1m })
   bill["CAR"].map(item => "{item.stretch.trip} {item.stretch.kind}")
 }
@@ -35,7 +35,8 @@ test "a pause counts from a gantry's last reread, so a long jam under it doesn't
 // Each item's link, and what it's charged under a cap of 5.
 fn charges(take links: List<NamedLink>, take arrived: List<Passage>) -> List<Text> {
   limits = Caps { standard: 5, by_vehicle: Map() }
-  bill = rate(arrived, Tariff { road: in_utc(links), caps: limits, pause: 30m, reread_window: 1m })
+  bill =
+    rate(arrived, Tariff { road: utc_network(links), caps: limits, pause: 30m, reread_window: 1m })
   bill["CAR"].map(item => "{item.stretch.from}{item.stretch.to} {item.charged}")
 }
 
@@ -50,16 +51,17 @@ fn slow_or_fast(slow_seconds: Seconds) -> List<NamedLink> {
 }
 
 test "a route is timed from the first of a gantry's rereads, even if it wouldn't fit after the last" {
-  arrived = sightings("A 08:00:00, A 08:01:00, A 08:02:00, D 08:03:00")
+  arrived = passages_at("A 08:00:00, A 08:01:00, A 08:02:00, D 08:03:00")
   expect charges(slow_or_fast(90), arrived) == ["AS 1.00", "SD 1.00"]
 }
 
 test "a route that's slower than the fastest by more than the pause is taken for two trips" {
-  expect charges(slow_or_fast(1200), sightings("A 08:00:00, D 08:40:00")) == ["AA 0.00", "DD 0.00"]
+  expect charges(slow_or_fast(1200), passages_at("A 08:00:00, D 08:40:00"))
+    == ["AA 0.00", "DD 0.00"]
 }
 
 test "a link is timed for a lower price after midnight, even if the cap made it free before" {
-  arrived = sightings("A 23:50:00")
+  arrived = passages_at("A 23:50:00")
     + [Passage { vehicle: "CAR", gantry: "C", time: helpers.at("23:50:00") + 15m }]
   expect charges([link("A", "B", 60, "5"), link("B", "C", 60, "00:00=1 07:00=4")], arrived)
     == ["AB 5.00", "BC 1.00"]
@@ -84,7 +86,8 @@ test "one drive along a one-way road pays for no link twice, however wrong the c
   }
 
   limits = Caps { standard: 50, by_vehicle: Map() }
-  bill = rate(arrived, Tariff { road: in_utc(links), caps: limits, pause: 30m, reread_window: 1m })
+  bill =
+    rate(arrived, Tariff { road: utc_network(links), caps: limits, pause: 30m, reread_window: 1m })
   for gantry in names {
     expect bill["CAR"].count(item => item.stretch.from == gantry and item.charged > 0) <= 1
   }
@@ -153,7 +156,7 @@ test "a shuffled, repeated journey over midnight is priced and capped as the mod
 
   expect items.sum(item => item.stretch.price().units) == trip_cents(world, journey)
 
-  // The items cover the whole journey, with no hole and no overlap.
+  // The items cover the whole journey, each starting where and when the last ended.
   var (gantry, time) = (journey[0].gantry, journey[0].time)
   for item in items {
     expect item.stretch.from == gantry and item.stretch.entered == time

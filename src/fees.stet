@@ -37,13 +37,13 @@ pub spec fn open_their_trips(stretches: [Stretch], fee: Price) -> Bool {
   }
 }
 
-// Wherever a new trip begins among `billed`, one began at that time among `stretches`.
-pub spec fn move_no_start(stretches: [Stretch], billed: [Stretch]) -> Bool {
-  every at in 1..billed.size {
-    if billed[at].trip != billed[at - 1].trip {
+// Wherever a new trip begins among `with_fees`, one began at that time among `stretches`.
+pub spec fn move_no_start(stretches: [Stretch], with_fees: [Stretch]) -> Bool {
+  every at in 1..with_fees.size {
+    if with_fees[at].trip != with_fees[at - 1].trip {
       any start in 1..stretches.size {
         stretches[start].trip != stretches[start - 1].trip
-          and stretches[start].entered == billed[at].entered
+          and stretches[start].entered == with_fees[at].entered
       }
     }
   }
@@ -57,7 +57,7 @@ pub fn add(take stretches: List<Stretch>, fee: Price) -> List<Stretch> {
   claim are_once_per_trip(result, fee)
   claim open_their_trips(result, fee)
   claim move_no_start(old stretches, result)
-  claim if trips.have_no_hole_or_overlap(old stretches) { trips.have_no_hole_or_overlap(result) }
+  claim if trips.are_consecutive(old stretches) { trips.are_consecutive(result) }
 
   if fee == 0 { return stretches }
 

@@ -21,14 +21,14 @@ pub fn link(from: Str, to: Str, min_seconds: Seconds, prices: Str) -> NamedLink 
   NamedLink { from, to, min_seconds, prices: schedule(prices) }
 }
 
-pub fn in_utc(take links: List<NamedLink>) -> Network { Network.new(links, Zone.new_utc()) }
+pub fn utc_network(take links: List<NamedLink>) -> Network { Network.new(links, Zone.new_utc()) }
 
 pub fn gantry(road: Network, name: Str) -> Size { road.gantry(name) else panic("not a gantry") }
 
 // Reads one vehicle's passages from a text such as "A 08:00:00, B 08:02:00".
-pub fn sightings(text: Str, vehicle: Str = "CAR") -> List<Passage> {
-  text.split(',').map(sighting => {
-    [name, clock] = sighting.words().list() else panic("not a gantry and a time")
+pub fn passages_at(text: Str, vehicle: Str = "CAR") -> List<Passage> {
+  text.split(',').map(passage => {
+    [name, clock] = passage.words().list() else panic("not a gantry and a time")
     Passage { vehicle, time: at(clock), gantry: name }
   })
 }

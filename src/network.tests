@@ -1,9 +1,9 @@
 import random
-import ./helpers { gantry, in_utc, link }
+import ./helpers { gantry, link, utc_network }
 import ./model
 
 fn triangle() -> Network {
-  in_utc([link("B", "C", 60, "1"), link("A", "C", 600, "1"), link("A", "B", 120, "1")])
+  utc_network([link("B", "C", 60, "1"), link("A", "C", 600, "1"), link("A", "B", 120, "1")])
 }
 
 test "the fastest route may not be the direct link" {
@@ -22,7 +22,7 @@ test "links go one way" {
 test "a gantry is known by its exact name" {
   road = triangle()
   expect road.name(gantry(road, "B")) == "B"
-  expect road.gantry("b") is none and in_utc([]).gantry("A") is none
+  expect road.gantry("b") is none and utc_network([]).gantry("A") is none
 }
 
 test "the fastest time is that of the fastest of all routes" (seed: u32) {

@@ -16,10 +16,10 @@ pub spec fn is_overlap(routed: [Stretch], at: Int) -> Bool {
     }
 }
 
-// The billed stretches are the routed ones, except that each overlap is for review.
-pub spec fn are_sent_to_review(routed: [Stretch], billed: [Stretch]) -> Bool {
-  billed.size == routed.size and every at, stretch in routed {
-    billed[at]
+// The reviewed stretches are the routed ones, except that each overlap is for review.
+pub spec fn are_sent_to_review(routed: [Stretch], reviewed: [Stretch]) -> Bool {
+  reviewed.size == routed.size and every at, stretch in routed {
+    reviewed[at]
       == if is_overlap(routed, at) {
         Stretch { ..stretch, kind: :review(:overlap) }
       } else {

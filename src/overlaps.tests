@@ -1,17 +1,17 @@
-import ./helpers { in_utc, link, sightings }
+import ./helpers { link, passages_at, utc_network }
 import ./passages
 
 // Each stretch's gantries, with a ? after a gap for review and a ! after an overlap. A, B and C are
 // on a ring road, which has an exit from C to D.
 fn marked(text: Str) -> Text {
-  road = in_utc([
+  road = utc_network([
     link("A", "B", 60, "1"),
     link("B", "C", 60, "1"),
     link("C", "A", 60, "1"),
     link("C", "D", 60, "1"),
   ])
 
-  routed = trips.stretches(road, passages.without_rereads(sightings(text), 0s), 30m)
+  routed = trips.stretches(road, passages.without_rereads(passages_at(text), 0s), 30m)
   send_to_review(routed)
     .map(stretch => match stretch.kind {
       :review(:overlap) => "{stretch.from}{stretch.to}!"

@@ -1,15 +1,15 @@
 import zone
-import ./helpers { sightings }
+import ./helpers { passages_at }
 
 test "passages sort by vehicle, time and gantry, and copies go" {
-  van = sightings("A 07:00:00", "VAN")
-  mixed = van + sightings("C 08:05:00, A 09:00:00, B 08:05:00, C 08:05:00") + van
-  expect in_order(mixed) == sightings("B 08:05:00, C 08:05:00, A 09:00:00") + van
+  van = passages_at("A 07:00:00", "VAN")
+  mixed = van + passages_at("C 08:05:00, A 09:00:00, B 08:05:00, C 08:05:00") + van
+  expect in_order(mixed) == passages_at("B 08:05:00, C 08:05:00, A 09:00:00") + van
 }
 
 // Each sighting's gantry, and the times between which the vehicle was unseen before it.
 fn kept(text: Str, window: Duration) -> List<Text> {
-  without_rereads(sightings(text), window).map(seen => {
+  without_rereads(passages_at(text), window).map(seen => {
     "{seen.gantry} {zone.format("%T", seen.unseen_since)}-{zone.format("%T", seen.time)}"
   })
 }

@@ -1,6 +1,6 @@
 import random
 import zone
-import ./helpers { at, gantry, in_utc, link }
+import ./helpers { at, gantry, link, utc_network }
 import ./model { Clocks }
 import ./network { NamedLink }
 
@@ -17,7 +17,7 @@ fn route_to_d(road: Network, arrived: Str) -> Text? {
 }
 
 fn fast_or_cheap() -> Network {
-  in_utc([
+  utc_network([
     link("A", "B", 120, "3"),
     link("B", "D", 120, "3"),
     link("A", "C", 300, "1"),
@@ -34,7 +34,7 @@ test "the cheap route is only chosen if there was time for it" {
 }
 
 test "a dearer start wins if it leaves time for a much cheaper end" {
-  road = in_utc([
+  road = utc_network([
     link("A", "C", 300, "1"),
     link("A", "B", 60, "1"),
     link("B", "C", 60, "1"),
@@ -46,7 +46,7 @@ test "a dearer start wins if it leaves time for a much cheaper end" {
 }
 
 test "a missed gantry is timed after a price drop, if the vehicle could have been that slow" {
-  road = in_utc([link("A", "B", 60, "1"), link("B", "D", 60, "00:00=5 08:05=2")])
+  road = utc_network([link("A", "B", 60, "1"), link("B", "D", 60, "00:00=5 08:05=2")])
   expect route_to_d(road, "08:06:00") == "A 08:00, B 08:05"
   expect route_to_d(road, "08:05:59") == "A 08:00, B 08:01"
 }
@@ -58,15 +58,15 @@ test "a tie goes to the faster route, and then to the same one however the links
     link("A", "C", 60, "1"),
     link("C", "D", 60, "1"),
   ]
-  expect route_to_d(in_utc(links), "08:10:00") == "A 08:00, B 08:01"
-  expect route_to_d(in_utc(links.reversed()), "08:10:00") == "A 08:00, B 08:01"
+  expect route_to_d(utc_network(links), "08:10:00") == "A 08:00, B 08:01"
+  expect route_to_d(utc_network(links.reversed()), "08:10:00") == "A 08:00, B 08:01"
 
   links[1].min_seconds = 61
-  expect route_to_d(in_utc(links), "08:10:00") == "A 08:00, C 08:01"
+  expect route_to_d(utc_network(links), "08:10:00") == "A 08:00, C 08:01"
 }
 
 test "going backward, a tie goes to the sooner arrival at each gantry before it goes by name" {
-  road = in_utc([
+  road = utc_network([
     link("A", "B", 120, "1"),
     link("B", "M", 120, "1"),
     link("A", "C", 60, "1"),
@@ -77,7 +77,7 @@ test "going backward, a tie goes to the sooner arrival at each gantry before it 
 }
 
 test "a free loop is never driven" {
-  road = in_utc([
+  road = utc_network([
     link("A", "B", 1, "0"),
     link("B", "C", 1, "0"),
     link("C", "B", 1, "0"),
@@ -87,7 +87,7 @@ test "a free loop is never driven" {
 }
 
 test "a loop back to the first gantry isn't inferred, even if it would wait out a high price" {
-  road = in_utc([
+  road = utc_network([
     link("A", "X", 60, "0"),
     link("X", "A", 60, "0"),
     link("A", "B", 60, "00:00=5 08:05=2"),

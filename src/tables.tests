@@ -2,7 +2,7 @@
 import random { Rng }
 import ./billed
 import ./caps { Caps }
-import ./helpers { link, sightings }
+import ./helpers { link, passages_at }
 import ./inputs { links_header, read_billed, read_caps, read_links, read_passages }
 import ./network { NamedLink }
 import ./passages { Passage }
@@ -11,13 +11,13 @@ test "columns are found by name, and a passage is the same however it's spelled"
   text =
     "\u{feff}Time, lane, Gantry\u{a0}, Vehicle\r\n2027-01-05T08:00:00Z,1,A,ÖL 1\r\n,,,\r\n \r\n"
       + "2027-01-05 09:00:00.000+01:00,2, A , öl 1\r\n"
-  expect read_passages(text) == sightings("A 08:00:00, A 08:00:00", "ÖL 1")
+  expect read_passages(text) == passages_at("A 08:00:00, A 08:00:00", "ÖL 1")
   expect read_passages("vehicle,gantry,time\n").is_empty()
 }
 
 test "other columns are ignored, even if two of them have one name" {
   text = "id,vehicle,{each("id", "ID")},gantry,time\n7,CAR,12,A,2027-01-05T08:00:00Z\n"
-  expect read_passages(text) == sightings("A 08:00:00")
+  expect read_passages(text) == passages_at("A 08:00:00")
 }
 
 test "only the columns that are read, and a row's length, decide whether it's accepted" (
@@ -37,7 +37,7 @@ test "only the columns that are read, and a row's length, decide whether it's ac
   rng.shuffle(edit columns)
   header = columns.map(column => column.0).join(",")
   row = columns.map(column => column.1).join(",")
-  expect read_passages("{header}\n{row}\n") == sightings("A 08:00:00")
+  expect read_passages("{header}\n{row}\n") == passages_at("A 08:00:00")
   expect read_passages("{header}\n{row},\n") fails Invalid { line: 2, .. }
   expect read_passages("{header},id\n{row}\n") fails Invalid { line: 2, .. }
 
@@ -186,7 +186,7 @@ test "any cell may have a comma or a line break, but not both" {
 
 test "a heading may be wrapped, with as many columns after it as a row would need" {
   text = "vehicle,gantry,time,\"long\nnote\",a,b,c\nCAR,A,2027-01-05T08:00:00Z,,,,\n"
-  expect read_passages(text) == sightings("A 08:00:00")
+  expect read_passages(text) == passages_at("A 08:00:00")
 }
 
 test "a row that stray quotes have joined to the header is refused" {

@@ -21,7 +21,7 @@ pub spec fn leads_into(stretch: Stretch, next: Stretch) -> Bool {
   stretch.to == next.from and stretch.exited == next.entered
 }
 
-// The stretches go from one sighting to the other, with no hole and no overlap.
+// The stretches go from one sighting to the other, each starting where and when the last ended.
 pub spec fn runs_between(first: Sighting, second: Sighting, stretches: [Stretch]) -> Bool {
   stretches.size > 0
     and stretches[0].from == first.gantry
@@ -141,7 +141,7 @@ pub spec fn accounts_for(
 }
 
 // No time is billed twice, and within a trip each stretch starts where and when the last one ended.
-pub spec fn have_no_hole_or_overlap(stretches: [Stretch]) -> Bool {
+pub spec fn are_consecutive(stretches: [Stretch]) -> Bool {
   (every stretch in stretches { stretch.entered <= stretch.exited })
     and every at in 1..stretches.size { may_follow(stretches[at - 1], stretches[at]) }
 }

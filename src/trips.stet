@@ -46,7 +46,7 @@ pub fn stretches(road: Network, sightings: [Sighting], pause: Duration) -> List<
   claim accounts_for(road, sightings, pause, sightings.size, result)
   claim every stretch in result { is_fairly_priced(road, stretch) }
   claim every stretch in result { stretch.kind is not :review(:overlap) | :fee(_) }
-  claim have_no_hole_or_overlap(result)
+  claim are_consecutive(result)
   claim begin_after_pauses(result, sightings, pause)
 
   var all = List<Stretch>(), trip = 0
@@ -68,7 +68,7 @@ pub fn stretches(road: Network, sightings: [Sighting], pause: Duration) -> List<
     if at > 0 and not ends_trip(road, sightings[at - 1], sighting, pause) {
       added = between(road, trip, sightings[at - 1], sighting)
       proof accounts_for_one_more(road, sightings, pause, at, all, added)
-      proof joining_leaves_no_hole(all, added, trip)
+      proof joining_stays_consecutive(all, added, trip)
       all.append(added)
       continue
     }

@@ -1,9 +1,9 @@
 import zone
-import ./helpers { in_utc, link, sightings }
+import ./helpers { link, passages_at, utc_network }
 
 // A to C is a slow, dear link, with a fast, cheap way around it by B. D to E is a long one.
 fn rated(text: Str) -> List<Text> {
-  road = in_utc([
+  road = utc_network([
     link("A", "B", 120, "00:00=1 09:00=2"),
     link("B", "C", 120, "00:00=1 09:00=2"),
     link("A", "C", 600, "7"),
@@ -11,7 +11,7 @@ fn rated(text: Str) -> List<Text> {
     link("D", "E", 3600, "5"),
   ])
 
-  stretches(road, passages.without_rereads(sightings(text), 0s), 30m).map(stretch => {
+  stretches(road, passages.without_rereads(passages_at(text), 0s), 30m).map(stretch => {
     (entered, exited) = (zone.format("%R", stretch.entered), zone.format("%R", stretch.exited))
     "{stretch.trip} {stretch.from}{stretch.to} {entered}-{exited} {stretch.kind}"
   })

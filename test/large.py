@@ -54,7 +54,7 @@ def price_at(base, second):
 
 
 def drive(links, second):
-    """Returns a trip's sightings, of which three in ten are missed, and what it should cost."""
+    """Returns a trip's passages, of which three in ten are missed, and what it should cost."""
     place = (rng.randrange(SIDE), rng.randrange(SIDE))
     steps = [(rng.choice([1, -1]), 0), (0, rng.choice([1, -1]))]
     seen, cost = [(name(place), second)], 0
