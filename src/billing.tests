@@ -4,12 +4,17 @@ import ./model { World }
 import ./money { Money }
 import ./network { NamedLink, Seconds }
 
+// The command's defaults, with one cap for every vehicle.
+fn tariff_for(take road: Network, cap: caps.Cap = 5) -> Tariff {
+  Tariff { road, caps: Caps { standard: cap, by_vehicle: Map() }, pause: 30m, reread_window: 1m }
+}
+
 test "each vehicle has its own trips and its own cap" {
-  road = utc_network([link("A", "B", 60, "4"), link("B", "C", 60, "4")])
-  limits = Caps { standard: 5, by_vehicle: Map.of_pairs([("VAN", caps.Cap(7))]) }
+  var tariff = tariff_for(utc_network([link("A", "B", 60, "4"), link("B", "C", 60, "4")]))
+  tariff.caps.by_vehicle["VAN"] = 7
   arrived = passages_at("C 08:04:00, A 08:00:30", "VAN")
     + passages_at("B 08:02:00, C 08:04:00, A 08:00:00, A 08:00:02")
-  bill = rate(arrived, Tariff { road, caps: limits, pause: 30m, reread_window: 1m })
+  bill = rate(arrived, tariff)
   expect bill.keys() == ["CAR", "VAN"]
   expect bill["CAR"].map(item => "{item.charged}") == ["4.00", "1.00"]
   expect bill["VAN"].map(item => "{item.charged}") == ["4.00", "3.00"]
@@ -20,9 +25,8 @@ fn items_after_a_jam(later: Str) -> List<Text> {
   var arrived = passages_at(later)
   for minute in 0..=35 { arrived += passages_at("A 08:{minute.zero_pad(2)}:00") }
 
-  limits = Caps { standard: 5, by_vehicle: Map() }
   road = utc_network([link("A", "B", 60, "4")])
-  bill = rate(arrived, Tariff { road, caps: limits, pause: 30m, reread_window: 1m })
+  bill = rate(arrived, tariff_for(road))
   bill["CAR"].map(item => "{item.stretch.trip} {item.stretch.kind}")
 }
 
@@ -34,9 +38,7 @@ test "a pause counts from a gantry's last reread, so a long jam under it doesn't
 
 // Each item's link, and what it's charged under a cap of 5.
 fn charges(take links: List<NamedLink>, take arrived: List<Passage>) -> List<Text> {
-  limits = Caps { standard: 5, by_vehicle: Map() }
-  bill =
-    rate(arrived, Tariff { road: utc_network(links), caps: limits, pause: 30m, reread_window: 1m })
+  bill = rate(arrived, tariff_for(utc_network(links)))
   bill["CAR"].map(item => "{item.stretch.from}{item.stretch.to} {item.charged}")
 }
 
@@ -85,9 +87,7 @@ test "one drive along a one-way road pays for no link twice, however wrong the c
     }
   }
 
-  limits = Caps { standard: 50, by_vehicle: Map() }
-  bill =
-    rate(arrived, Tariff { road: utc_network(links), caps: limits, pause: 30m, reread_window: 1m })
+  bill = rate(arrived, tariff_for(utc_network(links), cap: 50))
   for gantry in names {
     expect bill["CAR"].count(item => item.stretch.from == gantry and item.charged > 0) <= 1
   }
@@ -150,9 +150,8 @@ test "a shuffled, repeated journey over midnight is priced and capped as the mod
   for passage in journey { arrived.push(Passage { ..passage, time: passage.time + 2s }) }
   rng.shuffle(edit arrived)
 
-  limits = Caps { standard: Money.units(cap), by_vehicle: Map() }
-  road = world.network()
-  items = rate(arrived, Tariff { road, caps: limits, pause: 30m, reread_window: 10s })["CAR"]
+  tariff = Tariff { ..tariff_for(world.network(), Money.units(cap)), reread_window: 10s }
+  items = rate(arrived, tariff)["CAR"]
 
   expect items.sum(item => item.stretch.price().units) == trip_cents(world, journey)
 
