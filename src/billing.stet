@@ -1,4 +1,6 @@
 // Turns every vehicle's passages into its bill.
+part billing_rules
+
 import time { Date }
 import ./caps { Caps, Item }
 import ./fees
@@ -19,94 +21,24 @@ pub data Tariff {
 // Each vehicle's items. Vehicles are in order of their names, and items in order of time.
 pub type Bill = Map<Text, List<Item>>
 
-// The stretches are just what the vehicle's own passages call for, once its rereads are dropped.
-pub spec fn is_routed(
-  stretches: [Stretch],
-  vehicle: Str,
-  ordered: [Passage],
-  tariff: Tariff,
-) -> Bool {
-  own = passages.of_vehicle(ordered, vehicle)
-  sightings = passages.sightings_among(own, own.size, tariff.reread_window)
-  trips.accounts_for(tariff.road, sightings, tariff.pause, sightings.size, stretches)
-}
-
-// Apart from fees, the items are those stretches, with their overlaps sent to review.
-pub spec fn is_itemized(items: [Item], vehicle: Str, ordered: [Passage], tariff: Tariff) -> Bool {
-  any routed: List<Stretch> {
-    is_routed(routed, vehicle, ordered, tariff)
-      and overlaps.are_sent_to_review(routed, driven(items))
-  }
-}
-
-pub spec fn shows_no_overlap(items: [Item]) -> Bool {
-  every item in items { item.stretch.kind is not :review(:overlap) }
-}
-
-// Whatever the passages were, nobody pays for a link that doesn't exist, that they couldn't have
-// driven in the time or at another time's price, and nobody pays for two links at once.
-pub spec fn is_fair(items: [Item], road: Network) -> Bool {
-  (every item in items { trips.is_fairly_priced(road, item.stretch) })
-    and trips.are_consecutive(stretches_of(items))
-}
-
-// A trip is never cut short while the vehicle is still being read, even if only by rereads. When
-// the next trip begins, no gantry has read the vehicle within the pause.
-pub spec fn keeps_trips_whole(
-  items: [Item],
-  vehicle: Str,
-  read: [Passage],
-  pause: Duration,
-) -> Bool {
-  every at in 1..items.size {
-    if items[at].stretch.trip != items[at - 1].stretch.trip {
-      every passage in read {
-        if passage.vehicle == vehicle and passage.time < items[at].stretch.entered {
-          items[at].stretch.entered - passage.time > pause
-        }
-      }
-    }
-  }
-}
-
-pub spec fn stretches_of(items: [Item]) -> [Stretch] { items.map(item => item.stretch) }
-
-pub spec fn driven(items: [Item]) -> [Stretch] { fees.without_fees(stretches_of(items)) }
-
+// billing_rules.stet spells out each of these promises.
 pub fn rate(take arrived: List<Passage>, tariff: Tariff) -> Bill {
   // Every vehicle that was seen is billed, and no other.
-  claim every passage in old arrived { result.has(passage.vehicle) }
-  claim every vehicle, _ in result {
-    any passage in old arrived { passage.vehicle == vehicle }
-  }
+  claim has_the_vehicles_seen(result, old arrived)
 
-  claim every vehicle, items in result {
-    every day: Date { caps.charged_on(items, day) <= tariff.caps.of(vehicle).units }
-  }
+  // Its trips and routes are what its own passages call for. No trip is cut short, no time is
+  // billed twice, and each link could have been driven and has the price of its time.
+  claim follows_the_passages(result, passages.in_order(old arrived), tariff)
 
-  claim every vehicle, items in result {
-    caps.is_capped(items, tariff.road.zone, tariff.caps.of(vehicle))
-      and caps.is_charged_in_turn(items, tariff.caps.of(vehicle))
-  }
+  // A trip pays for a link in just one of its parts, unless it was observed each time. A vehicle
+  // with no overlap is billed just as it was routed.
+  claim pays_for_overlaps_once(result, passages.in_order(old arrived), tariff)
 
-  claim every vehicle, items in result {
-    is_itemized(items, vehicle, passages.in_order(old arrived), tariff)
-  }
+  // If there's a fee, each trip that has a link pays it once, as its first item.
+  claim has_right_fees(result, tariff.trip_fee)
 
-  claim every vehicle, items in result {
-    if shows_no_overlap(items) {
-      is_routed(driven(items), vehicle, passages.in_order(old arrived), tariff)
-    }
-  }
-
-  claim every _, items in result { is_fair(items, tariff.road) }
-  claim every _, items in result { trips.charges_no_link_twice(driven(items)) }
-  claim every _, items in result { trips.keeps_each_overlap_priced(driven(items)) }
-  claim every _, items in result { fees.are_once_per_trip(stretches_of(items), tariff.trip_fee) }
-  claim every _, items in result { fees.open_their_trips(stretches_of(items), tariff.trip_fee) }
-  claim every vehicle, items in result {
-    keeps_trips_whole(items, vehicle, old arrived, tariff.pause)
-  }
+  // Each day's items are charged in turn, up to the vehicle's cap and no further.
+  claim keeps_to_the_caps(result, tariff)
 
   rate_in_order(passages.in_order(arrived), tariff)
 }
@@ -122,37 +54,25 @@ pub proof fn same_passages_give_the_same_bill(a: List<Passage>, b: List<Passage>
   passages.order_and_copies_are_ignored(a, b)
 }
 
+// This is apart from `rate`, so that the proof above can see that a bill depends only on the
+// passages once they're in order.
 fn rate_in_order(ordered: [Passage], tariff: Tariff) -> Bill {
   proved require ordered.strictly_sorted((a, b) => a < b)
 
-  claim every passage in ordered { result.has(passage.vehicle) }
-  claim every vehicle, _ in result {
-    any passage in ordered { passage.vehicle == vehicle }
-  }
+  claim has_the_vehicles_seen(result, ordered)
+  claim follows_the_passages(result, ordered, tariff)
+  claim pays_for_overlaps_once(result, ordered, tariff)
+  claim has_right_fees(result, tariff.trip_fee)
+  claim keeps_to_the_caps(result, tariff)
 
-  claim every vehicle, items in result {
-    every day: Date { caps.charged_on(items, day) <= tariff.caps.of(vehicle).units }
-  }
-
-  claim every vehicle, items in result {
-    caps.is_capped(items, tariff.road.zone, tariff.caps.of(vehicle))
-      and caps.is_charged_in_turn(items, tariff.caps.of(vehicle))
-  }
-
-  claim every vehicle, items in result { is_itemized(items, vehicle, ordered, tariff) }
-  claim every vehicle, items in result {
-    if shows_no_overlap(items) { is_routed(driven(items), vehicle, ordered, tariff) }
-  }
-
-  claim every _, items in result { is_fair(items, tariff.road) }
-  claim every _, items in result { trips.charges_no_link_twice(driven(items)) }
-  claim every _, items in result { trips.keeps_each_overlap_priced(driven(items)) }
-  claim every _, items in result { fees.are_once_per_trip(stretches_of(items), tariff.trip_fee) }
-  claim every _, items in result { fees.open_their_trips(stretches_of(items), tariff.trip_fee) }
-  claim every vehicle, items in result { keeps_trips_whole(items, vehicle, ordered, tariff.pause) }
-
+  by_vehicle = passages.by_vehicle(ordered)
   var bill = Bill()
-  for own in passages.by_vehicle(ordered) {
+  for at, own in by_vehicle {
+    invariant every done in by_vehicle[..at] { bill.has(done[0].vehicle) }
+    invariant every done, _ in bill {
+      any passage in ordered { passage.vehicle == done }
+    }
+
     vehicle = own[0].vehicle
     sightings = passages.without_rereads(own, tariff.reread_window)
     routed = trips.stretches(tariff.road, sightings, tariff.pause)
