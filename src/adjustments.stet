@@ -79,6 +79,8 @@ pub fn work_out(
   }
 
   billed.check_size(sent, terms.since)
+
+  // If there's no day before, no day is left out.
   sums = billed.add_up(sent, terms.day_before())
   billed.check_complete(sums, passage_days.union(item_days(bill)), terms.since)
   compare(bill, sums, who_may_pay_twice(bill, sums, terms, proof_only(sent)), terms)

@@ -84,23 +84,21 @@ pub fn SeenFiles.add(edit self, name: Str, take contents: Text, rows: [Row], sin
   @name_by_contents[contents] = name
 }
 
-// With charges and refunds taken apart, any sum of the rows that pass fits in a Money.
+// Makes sure that the sums from `since` on fit in a Money. Charges and refunds are totaled apart,
+// so that this holds for any of those rows, in any order.
 pub fn check_size(rows: [Row], since: Date?) {
   claim if fails { fails :too_large and is_vast(rows) }
 
-  charges = rows.sum(row => if is_on_or_after(row.day, since) {
-    i128(max(row.charged.units, 0))
-  } else {
-    0
-  })
+  var charges: i128 = 0, refunds: i128 = 0
+  for at, row in rows {
+    invariant min(charges, refunds) >= 0
+      and charges + refunds <= rows[..at].sum(done => max(done.charged.units, -done.charged.units))
 
-  refunds = rows.sum(row => if is_on_or_after(row.day, since) {
-    i128(min(row.charged.units, 0))
-  } else {
-    0
-  })
+    if not is_on_or_after(row.day, since) { continue }
+    if row.charged > 0 { charges += row.charged.units } else { refunds -= row.charged.units }
+  }
 
-  if max(charges, -refunds) > Int.max_value() { fail Refusal.too_large }
+  if max(charges, refunds) > Int.max_value() { fail Refusal.too_large }
 }
 
 // `traffic` has each day on which any vehicle has a passage or an item.
